@@ -1,0 +1,74 @@
+// Finds the clock's edges in a trace, and groups them into frames.
+//
+// A trace has a byte for each sample, with a bit for each of the analyzer's channels. An edge is at
+// the first sample that shows the clock's new level.
+import ./frame { Frame }
+
+pub type Channel = Int where 0 <= it <= 7, "must be from 0 to 7"
+
+pub data Setup {
+  clock: Channel,
+  data: Channel,
+  gap: Int,  // Edges that are this many samples apart, or more, are in different frames.
+}
+
+// The state between one piece of a trace and the next, so that a trace needn't fit in memory.
+pub type Scanner {
+  setup: Setup,
+  position: Size = 0,      // How many samples have been scanned.
+  previous: u8? = none,    // The last of them.
+  current: Frame? = none,  // The latest frame, which may still get more edges.
+}
+
+pub fn Scanner.new(setup: Setup) -> Scanner { Scanner { setup } }
+
+// Looks at every sample of the trace's next piece, and returns the frames that are now complete.
+pub fn Scanner.scan(edit self, samples: [u8]) -> List<Frame> {
+  var complete = List<Frame>(), previous = @previous, current = @current
+  for i, sample in samples {
+    if previous is some(before) and is_high(before, @setup.clock) != is_high(sample, @setup.clock) {
+      add_edge(edit current, edit complete, @setup, @position + i, sample)
+    }
+
+    previous = sample
+  }
+
+  @position += samples.size
+  @previous = previous
+  @current = current
+  complete
+}
+
+// Returns the trace's last frame, which `scan` holds back. It's none if the clock never moved.
+pub fn Scanner.finish(take self) -> Frame? { @current }
+
+inline fn is_high(sample: u8, channel: Channel) -> Bool { sample & (u8(1) << channel) != 0 }
+
+// Adds an edge to the current frame, or after a gap, completes that frame and starts another.
+inline fn add_edge(
+  edit current: Frame?,
+  edit complete: List<Frame>,
+  setup: Setup,
+  at: Size,
+  sample: u8,
+) {
+  level = u64(is_high(sample, setup.data))
+  if edit current is some(frame) {
+    if at - frame.end < setup.gap {
+      frame.end = at
+      frame.edge_count += 1
+      frame.levels = (frame.levels <<% 1) | level
+      return
+    }
+
+    complete.push(frame)
+  }
+
+  current = Frame {
+    start: at,
+    end: at,
+    first_edge: if is_high(sample, setup.clock) { :rising } else { :falling },
+    edge_count: 1,
+    levels: level,
+  }
+}

@@ -1,0 +1,40 @@
+// In these traces, a digit is a sample: 1 is the clock, 2 is the data, and 3 is both.
+const digits = Setup { clock: 0, data: 1, gap: 3 }
+
+// Scans a trace in pieces of the given sizes, and then all that's left.
+fn frames_in(samples: [u8], setup: Setup, piece_sizes: [u8] = []) -> List<Frame> {
+  var scanner = Scanner.new(setup), frames = List<Frame>(), at = 0
+  for size in piece_sizes {
+    end = min(at + size, samples.size)
+    frames.append(scanner.scan(samples[at..end]))
+    at = end
+  }
+
+  frames.append(scanner.scan(samples[at..]))
+  if scanner.finish() is some(last) { frames.push(last) }
+  frames
+}
+
+test "a clock that never moves gives no frames, and the first sample isn't an edge" {
+  expect frames_in(each("", "0", "1", "0202", "1313"), digits) == []
+}
+
+test "the data is read at the first sample that shows the clock's new level" {
+  expect frames_in("0310213", digits)
+    == [Frame { start: 1, end: 5, first_edge: :rising, edge_count: 3, levels: 0b100 }]
+}
+
+test "a frame ends at a rest as long as the gap, whichever level the clock rests at" {
+  expect frames_in("0110011", digits).map(frame => frame.edge_count) == [3]
+  expect frames_in("01000100", digits).map(frame => (frame.start, frame.end)) == [(1, 2), (5, 6)]
+  expect frames_in("01110", digits).map(frame => frame.first_edge) == [:rising, :falling]
+}
+
+test "only the two named channels matter" {
+  expect frames_in([0x00, 0x5f, 0xa0, 0xff, 0x1b], Setup { clock: 7, data: 5, gap: 3 })
+    == [Frame { start: 2, end: 4, first_edge: :rising, edge_count: 2, levels: 0b10 }]
+}
+
+test "where the trace is cut into pieces makes no difference" (samples: [u8], piece_sizes: [u8]) {
+  expect frames_in(samples, digits, piece_sizes) == frames_in(samples, digits)
+}
