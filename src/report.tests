@@ -1,0 +1,32 @@
+// Reports a frame whose data holds still through each pulse, so that every mode sees the same bits.
+fn line_for(status: u8, word: u16, edge_count: Size = 48) -> (Text, Verdict) {
+  bits = u64(status) * 0x1_0000 + word
+  var levels = u64(0), out = ""
+  for bit in reverse 0..24 { levels = levels * 4 + ((bits >> bit) & 1) * 0b11 }
+  frame = Frame { start: 1500, end: 2000, first_edge: :rising, edge_count, levels }
+  verdict = add_line(edit out, frame, 1000)
+  (out, verdict)
+}
+
+test "a reading has its time, mode, raw bits and value" {
+  expect line_for(0, 0x4d60) == ("1.500000000  rising   0x4d60             21.5  ok\n", :ok)
+  expect line_for(1, 0x8400) == ("1.500000000  falling  0x8400  -0.000061035156  ok\n", :ok)
+  expect line_for(2, 0x0001) == ("1.500000000  shifted  0x0001     5.9604645e-8  ok\n", :ok)
+}
+
+test "an infinity isn't a fault, and the raw bits tell the two zeros apart" {
+  expect line_for(0, 0xfc00) == ("1.500000000  rising   0xfc00        -Infinity  ok\n", :ok)
+  expect line_for(0, 0x8000) == ("1.500000000  rising   0x8000                0  ok\n", :ok)
+}
+
+test "a NaN has its raw bits, but no value" {
+  expect line_for(1, 0x7e00)
+    == ("1.500000000  falling  0x7e00                -  sensor fault: NaN\n", :fault)
+}
+
+test "a broken frame has no bits and no value" {
+  no_reading = "1.500000000  -        -                     -  broken:"
+  expect line_for(0, 0x4d60, 46) == ("{no_reading} too few edges (46, not 48)\n", :fault)
+  expect line_for(0, 0x4d60, 50) == ("{no_reading} too many edges (50, not 48)\n", :fault)
+  expect line_for(0x83, 0x4d60) == ("{no_reading} unknown clock mode (status 0x83)\n", :fault)
+}
