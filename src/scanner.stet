@@ -40,7 +40,7 @@ pub fn Scanner.scan(edit self, samples: [u8]) -> List<Frame> {
 }
 
 // Returns the trace's last frame, which `scan` holds back. It's none if the clock never moved.
-pub fn Scanner.finish(take self) -> Frame? { @current }
+pub fn Scanner.last_frame(self) -> Frame? { @current }
 
 inline fn is_high(sample: u8, channel: Channel) -> Bool { sample & (u8(1) << channel) != 0 }
 

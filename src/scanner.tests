@@ -11,7 +11,7 @@ fn frames_in(samples: [u8], setup: Setup, piece_sizes: [u8] = []) -> List<Frame>
   }
 
   frames.append(scanner.scan(samples[at..]))
-  if scanner.finish() is some(last) { frames.push(last) }
+  if scanner.last_frame() is some(last) { frames.push(last) }
   frames
 }
 
