@@ -1,4 +1,6 @@
 // These tests run the real main on a simulated machine.
+import half { F16 }
+import random
 import server/scenarios { CommandResult, run_command, start_command }
 
 // Returns a trace of clock pulses that carry these bits, and then a rest of 100 samples. The clock
@@ -110,5 +112,77 @@ test "a reader that goes away ends the tool with 141" with scenarios {
     process = start_command("--rate 1000000 in")
     process.close_output()
     expect process.wait_for_exit(1m) == 141
+  })
+}
+
+// One burst of clock edges, and the rest after it. Most are whole frames.
+data Burst { length: Length, rest: u8 }
+type Length = whole | one_short | one_over | other(u8)
+
+fn Burst.edge_count(self) -> Int {
+  match @length {
+    :whole => 48
+    :one_short => 47
+    :one_over => 49
+    :other(count) => Int(count) + 1
+  }
+}
+
+// What a line should say after its time, given the data at a burst's rising and falling edges.
+// This follows the words of SPEC.md and NOTES.md, and calls nothing of the program's.
+fn model_line(rising: [u8], falling: [u8]) -> Text {
+  edges = rising.size + falling.size
+  if edges < 48 { return "- - - broken: too few edges ({edges}, not 48)" }
+  if edges > 48 { return "- - - broken: too many edges ({edges}, not 48)" }
+
+  status = number_from(rising[..8])
+  (mode, word) = match status % 4 {
+    0 => ("rising", number_from(rising[8..]))
+    1 => ("falling", number_from(falling[8..]))
+    2 => ("shifted", number_from(falling[8..9] + rising[9..]))
+    else => return "- - - broken: unknown clock mode (status 0x{status.hex(2)})"
+  }
+
+  if word % 0x8000 > 0x7c00 { return "{mode} 0x{word.hex(4)} - sensor fault: NaN" }
+  "{mode} 0x{word.hex(4)} {F16.from_bits(u16(word))} ok"
+}
+
+fn number_from(bits: [u8]) -> Int {
+  var number = 0
+  for bit in bits { number = number * 2 + bit }
+  number
+}
+
+// The clock's timing is uneven, and every other channel is noise, the data included. So a bit
+// that's read from the wrong edge, or one sample early or late, is wrong half of the time.
+test "the output matches a model, on noisy traces" (bursts: [Burst], seed: u64) with scenarios {
+  var rng = random.new(seed), samples = List<u8>(), expected = List<Text>()
+  clock_channel = rng.below(8)
+  data_channel = (clock_channel + 1 + rng.below(7)) % 8
+  clock_bit = u8(1) << clock_channel
+  var clock = if rng.below(2) == 0 { u8(0) } else { clock_bit }
+  samples.push(clock)
+
+  for burst in bursts {
+    var rising = List<u8>(), falling = List<u8>()
+    start = samples.size
+    for edge in 1..=burst.edge_count() {
+      clock ^= clock_bit
+      at = samples.size
+      hold = if edge == burst.edge_count() { 5 + Int(burst.rest) } else { 1 + rng.below(4) }
+      for _ in 0..hold { samples.push((u8(rng.below(256)) & ~clock_bit) | clock) }
+      level = (samples[at] >> data_channel) & 1
+      if clock == 0 { falling.push(level) } else { rising.push(level) }
+    }
+
+    expected.push("{start / 1000}.{(start % 1000).zero_pad(3)}000000 {model_line(rising, falling)}")
+  }
+
+  with_tool(() => {
+    arguments = "--rate 1000 --gap 5ms --clock {clock_channel} --data {data_channel}"
+    outcome = run_command(arguments, input: samples)
+    expect outcome.stdout.lines().map(line => line.words().list().join(" ")) == expected
+    is_clean = not expected.is_empty() and expected.all(line => line.ends_with(" ok"))
+    expect outcome.exit_code == if is_clean { 0 } else { 1 }
   })
 }
