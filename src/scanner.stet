@@ -2,6 +2,9 @@
 //
 // A trace has a byte for each sample, with a bit for each of the analyzer's channels. An edge is at
 // the first sample that shows the clock's new level.
+part batched_scan
+
+import masks
 import ./frame { Frame }
 
 pub type Channel = Int where 0 <= it <= 7, "must be from 0 to 7"
@@ -23,7 +26,8 @@ pub type Scanner {
 pub fn Scanner.new(setup: Setup) -> Scanner { Scanner { setup } }
 
 // Looks at every sample of the trace's next piece, and returns the frames that are now complete.
-pub fn Scanner.scan(edit self, samples: [u8]) -> List<Frame> {
+// This defines what `scan` has to do.
+fn Scanner.plain_scan(edit self, samples: [u8]) -> List<Frame> {
   var complete = List<Frame>(), previous = @previous, current = @current
   for i, sample in samples {
     if previous is some(before) and is_high(before, @setup.clock) != is_high(sample, @setup.clock) {

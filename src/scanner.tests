@@ -38,3 +38,18 @@ test "only the two named channels matter" {
 test "where the trace is cut into pieces makes no difference" (samples: [u8], piece_sizes: [u8]) {
   expect frames_in(samples, digits, piece_sizes) == frames_in(samples, digits)
 }
+
+test "the batched scan finds a lone edge anywhere in a block, or between blocks" {
+  size = each(2, 64, 65, 66, 129, 150)
+  at = each(1..size)
+  expect frames_in(List.filled(at, u8(0)) + List.filled(size - at, u8(3)), digits)
+    == [Frame { start: at, end: at, first_edge: :rising, edge_count: 1, levels: 1 }]
+}
+
+// Generated bytes seldom fill a block, so this stretches each of them into a run.
+test "the batched scan agrees with the plain one" (runs: [(u8, u8)], setup: Setup) {
+  samples = runs.flat_map(((sample, length)) => List.filled(length, sample))
+  var batched = Scanner.new(setup), plain = Scanner.new(setup)
+  expect batched.scan(samples) == plain.plain_scan(samples)
+  expect batched == plain
+}
