@@ -49,13 +49,7 @@ pub fn Scanner.last_frame(self) -> Frame? { @current }
 inline fn is_high(sample: u8, channel: Channel) -> Bool { sample & (u8(1) << channel) != 0 }
 
 // Adds an edge to the current frame, or after a gap, completes that frame and starts another.
-inline fn add_edge(
-  edit current: Frame?,
-  edit complete: List<Frame>,
-  setup: Setup,
-  at: Size,
-  sample: u8,
-) {
+fn add_edge(edit current: Frame?, edit complete: List<Frame>, setup: Setup, at: Size, sample: u8) {
   level = u64(is_high(sample, setup.data))
   if edit current is some(frame) {
     if at - frame.end < setup.gap {
