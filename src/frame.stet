@@ -3,8 +3,8 @@
 // A frame has 24 clock pulses, each with a rising and a falling edge. The first 8 carry the status
 // byte and the other 16 the word, both most significant bit first.
 
-pub const status_bits = 8
-pub const word_bits = 16
+const status_bits = 8
+const word_bits = 16
 pub const edges_per_frame = 2 * (status_bits + word_bits)
 
 pub type Edge = rising | falling
@@ -55,12 +55,18 @@ pub fn Frame.decode(self) -> Decoded {
 
 // The mode isn't known until the status byte has been read, so that's always on rising edges.
 fn Frame.status(self) -> u8 {
+  claim every pulse in 0..8 { has_bit(result, 7 - pulse) == (@level(pulse, :rising) == 1) }
+
   var status = u8(0)
   for pulse in 0..status_bits { status = (status <<% 1) | @level(pulse, :rising) }
   status
 }
 
 fn Frame.word(self, mode: Mode) -> u16 {
+  claim every bit in 0..16 {
+    has_bit(result, 15 - bit) == (@level(8 + bit, sampling_edge(mode, bit)) == 1)
+  }
+
   var word = u16(0)
   for bit in 0..word_bits {
     word = (word <<% 1) | @level(status_bits + bit, sampling_edge(mode, bit))
@@ -71,6 +77,8 @@ fn Frame.word(self, mode: Mode) -> u16 {
 
 // Returns the data level, 0 or 1, at one edge of a pulse in a whole frame.
 fn Frame.level(self, pulse: Pulse, edge: Edge) -> u8 {
+  claim result == Int(has_bit(@levels, 47 - 2 * pulse - Int(edge != @first_edge)))
+
   edges_before = 2 * pulse + Int(edge != @first_edge)
   u8((@levels >> (edges_per_frame - 1 - edges_before)) & 1)
 }

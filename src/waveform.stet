@@ -1,0 +1,74 @@
+// What a waveform means, in terms of its clock edges. Only claims use this, and it calls none of
+// the code that they check.
+import ./frame { Edge, Frame, Mode, Word }
+
+pub spec data ClockEdge { at: Int, direction: Edge, level: Bool }
+
+// Whether a frame is a true record of a burst of edges.
+pub spec fn records(frame: Frame, burst: [ClockEdge]) -> Bool {
+  burst.size >= 1
+    and frame.edge_count == burst.size
+    and frame.start == burst[0].at
+    and frame.end == burst[burst.size - 1].at
+    and every n in 0..burst.size { (burst[n].direction == frame.first_edge) == (n % 2 == 0) }
+    and every age in 0..min(burst.size, 64) {
+      has_bit(frame.levels, age) == burst[burst.size - 1 - age].level
+    }
+}
+
+// The data levels at a burst's rising edges, or at its falling ones, in order.
+pub spec fn levels_at(burst: [ClockEdge], direction: Edge) -> [Bool] {
+  last = burst.last() else return []
+  earlier = levels_at(burst[..burst.size - 1], direction)
+  if last.direction == direction { earlier + [last.level] } else { earlier }
+}
+
+// The mode that's in the last two bits of a whole frame's status byte.
+pub spec fn mode_sent(burst: [ClockEdge]) -> Mode? {
+  rising = levels_at(burst, :rising)
+  if rising.size < 8 { return none }
+  match (rising[6], rising[7]) {
+    (false, false) => :rising
+    (false, true) => :falling
+    (true, false) => :shifted
+    (true, true) => none
+  }
+}
+
+// Whether a word has the mode that a burst's status byte sets, and the 16 levels that it dictates.
+pub spec fn carries(burst: [ClockEdge], word: Word) -> Bool {
+  rising = levels_at(burst, :rising)
+  falling = levels_at(burst, :falling)
+  rising.size == 24 and falling.size == 24 and mode_sent(burst) == word.mode and every n in 0..16 {
+    has_bit(word.bits, 15 - n) == match word.mode {
+      :rising => rising[8 + n]
+      :falling => falling[8 + n]
+      :shifted => if n == 0 { falling[8] } else { rising[8 + n] }
+    }
+  }
+}
+
+// Edges alternate, so those in one direction are every other one.
+proof fn every_other_edge(burst: [ClockEdge], first: Edge, direction: Edge) {
+  require every n in 0..burst.size { (burst[n].direction == first) == (n % 2 == 0) }
+
+  spec offset = if direction == first { 0 } else { 1 }
+  claim levels_at(burst, direction).size == (burst.size + 1 - offset) / 2
+  claim every pulse in 0..levels_at(burst, direction).size {
+    levels_at(burst, direction)[pulse] == burst[2 * pulse + offset].level
+  }
+
+  if burst.size > 0 { every_other_edge(burst[..burst.size - 1], first, direction) }
+}
+
+// A frame gives a word exactly when its burst has 48 edges and a known mode, and that word's bits
+// are the data levels at the edges that the mode dictates, in order.
+pub proof fn decoding_follows_the_edges(frame: Frame, burst: [ClockEdge]) {
+  require records(frame, burst)
+
+  claim (frame.decode() is :word(_)) == (burst.size == 48 and mode_sent(burst) is not none)
+  claim if frame.decode() is :word(word) { carries(burst, word) }
+
+  every_other_edge(burst, frame.first_edge, :rising)
+  every_other_edge(burst, frame.first_edge, :falling)
+}
