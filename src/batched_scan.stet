@@ -5,6 +5,7 @@ const block_size = 64
 
 // Scans the trace's next piece, and returns the frames that are now complete.
 pub simd fn Scanner.scan(edit self, samples: [u8]) -> List<Frame> {
+  require @position + samples.size <= max_samples
   claim same as Scanner.plain_scan
 
   var complete = List<Frame>(), current = @current
@@ -65,6 +66,8 @@ pub simd fn Scanner.scan(edit self, samples: [u8]) -> List<Frame> {
   @position += samples.size
   @previous = samples[samples.size - 1]
   @current = current
+  @seen = proof_only(@seen + samples)
+  @returned = proof_only(@returned + complete)
   complete
 }
 

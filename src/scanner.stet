@@ -2,10 +2,13 @@
 //
 // A trace has a byte for each sample, with a bit for each of the analyzer's channels. An edge is at
 // the first sample that shows the clock's new level.
-part batched_scan
+part batched_scan, scan_proof
 
 import masks
 import ./frame { Frame }
+import ./waveform { ClockEdge, bursts_in, last_edge, records }
+
+const max_samples = 1 << 56  // The most that a Size can count, which is two years at a gigahertz.
 
 pub type Channel = Int where 0 <= it <= 7, "must be from 0 to 7"
 
@@ -18,33 +21,73 @@ pub data Setup {
 // The state between one piece of a trace and the next, so that a trace needn't fit in memory.
 pub type Scanner {
   setup: Setup,
-  position: Size = 0,      // How many samples have been scanned.
-  previous: u8? = none,    // The last of them.
+  position: Size = 0,  // How many samples have been scanned.
+  previous: u8? = none,  // The last of them.
   current: Frame? = none,  // The latest frame, which may still get more edges.
+  seen: ProofOnly<List<u8>> = proof_only([]),  // The trace so far.
+  returned: ProofOnly<List<Frame>> = proof_only([]),  // Every frame that a scan has returned.
 }
+  claim @position == @seen.size and @previous == @seen.last()
 
-pub fn Scanner.new(setup: Setup) -> Scanner { Scanner { setup } }
+  // However the trace was cut into pieces, each of its bursts has exactly one frame, in order.
+  claim accounts_for(@seen, @setup, @returned, @current)
+
+pub fn Scanner.new(setup: Setup) -> Scanner {
+  claim result.setup == setup and result.seen.is_empty()
+
+  Scanner { setup }
+}
 
 // Looks at every sample of the trace's next piece, and returns the frames that are now complete.
 // This defines what `scan` has to do.
 fn Scanner.plain_scan(edit self, samples: [u8]) -> List<Frame> {
+  require @position + samples.size <= max_samples
+  claim never panics
+  claim terminates
+  claim @setup == old @setup
+    and @seen == old @seen + samples
+    and @returned == old @returned + result
+
   var complete = List<Frame>(), previous = @previous, current = @current
   for i, sample in samples {
+    invariant complete.size <= i
+    invariant previous == (@seen + samples[..i]).last()
+    invariant accounts_for(@seen + samples[..i], @setup, @returned + complete, current)
+
+    spec trace = @seen + samples[..i]
+    spec complete_before = @returned + complete
+    spec current_before = current
     if previous is some(before) and is_high(before, @setup.clock) != is_high(sample, @setup.clock) {
       add_edge(edit current, edit complete, @setup, @position + i, sample)
     }
 
     previous = sample
+    prove @seen + samples[..i + 1] == trace + [sample]
+    proof one_more_sample(
+      trace,
+      sample,
+      @setup,
+      complete_before,
+      current_before,
+      @returned + complete,
+      current,
+    )
   }
 
   @position += samples.size
   @previous = previous
   @current = current
+  @seen = proof_only(@seen + samples)
+  @returned = proof_only(@returned + complete)
   complete
 }
 
 // Returns the trace's last frame, which `scan` holds back. It's none if the clock never moved.
-pub fn Scanner.last_frame(self) -> Frame? { @current }
+pub fn Scanner.last_frame(self) -> Frame? {
+  claim accounts_for(@seen, @setup, @returned, result)
+
+  @current
+}
 
 inline fn is_high(sample: u8, channel: Channel) -> Bool { sample & (u8(1) << channel) != 0 }
 

@@ -51,5 +51,6 @@ test "the batched scan agrees with the plain one" (runs: [(u8, u8)], setup: Setu
   samples = runs.flat_map(((sample, length)) => List.filled(length, sample))
   var batched = Scanner.new(setup), plain = Scanner.new(setup)
   expect batched.scan(samples) == plain.plain_scan(samples)
-  expect batched == plain
+  expect (batched.position, batched.previous, batched.current)
+    == (plain.position, plain.previous, plain.current)
 }

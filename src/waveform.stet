@@ -1,8 +1,36 @@
 // What a waveform means, in terms of its clock edges. Only claims use this, and it calls none of
 // the code that they check.
 import ./frame { Edge, Frame, Mode, Word }
+import ./scanner { Setup }
 
 pub spec data ClockEdge { at: Int, direction: Edge, level: Bool }
+
+// The clock edge at a trace's last sample, if it has one.
+pub spec fn last_edge(trace: [u8], setup: Setup) -> ClockEdge? {
+  if trace.size < 2 { return none }
+  at = trace.size - 1
+  clock = has_bit(trace[at], setup.clock)
+  if clock == has_bit(trace[at - 1], setup.clock) { return none }
+  ClockEdge {
+    at,
+    direction: if clock { :rising } else { :falling },
+    level: has_bit(trace[at], setup.data),
+  }
+}
+
+// All of a trace's clock edges, in order, split wherever the clock rests for the gap.
+pub spec fn bursts_in(trace: [u8], setup: Setup) -> [[ClockEdge]] {
+  if trace.is_empty() { return [] }
+  earlier = bursts_in(trace[..trace.size - 1], setup)
+  edge = last_edge(trace, setup) else return earlier
+  if earlier.last() is some(burst)
+      and burst.last() is some(latest)
+      and edge.at - latest.at < setup.gap {
+    earlier[..earlier.size - 1] + [burst + [edge]]
+  } else {
+    earlier + [[edge]]
+  }
+}
 
 // Whether a frame is a true record of a burst of edges.
 pub spec fn records(frame: Frame, burst: [ClockEdge]) -> Bool {
