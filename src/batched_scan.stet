@@ -3,8 +3,7 @@ part of scanner
 
 const block_size = 64
 
-// Scans the trace's next piece, and returns the frames that are now complete.
-pub simd fn Scanner.scan(edit self, samples: [u8]) -> List<Frame> {
+simd fn Scanner.batched_scan(edit self, samples: [u8]) -> List<Frame> {
   require @position + samples.size <= max_samples
   claim same as Scanner.plain_scan
 

@@ -38,8 +38,16 @@ pub fn Scanner.new(setup: Setup) -> Scanner {
   Scanner { setup }
 }
 
-// Looks at every sample of the trace's next piece, and returns the frames that are now complete.
-// This defines what `scan` has to do.
+// Scans the trace's next piece, and returns the frames that are now complete.
+pub fn Scanner.scan(edit self, samples: [u8]) -> List<Frame> {
+  claim @setup == old @setup
+  claim @seen == old @seen + samples and @returned == old @returned + result
+
+  if samples.size > max_samples - @position { panic("the trace has too many samples to count") }
+  @batched_scan(samples)
+}
+
+// Looks at every sample. This defines what `batched_scan` has to do.
 fn Scanner.plain_scan(edit self, samples: [u8]) -> List<Frame> {
   require @position + samples.size <= max_samples
   claim never panics

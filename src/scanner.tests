@@ -50,7 +50,7 @@ test "the batched scan finds a lone edge anywhere in a block, or between blocks"
 test "the batched scan agrees with the plain one" (runs: [(u8, u8)], setup: Setup) {
   samples = runs.flat_map(((sample, length)) => List.filled(length, sample))
   var batched = Scanner.new(setup), plain = Scanner.new(setup)
-  expect batched.scan(samples) == plain.plain_scan(samples)
+  expect batched.batched_scan(samples) == plain.plain_scan(samples)
   expect (batched.position, batched.previous, batched.current)
     == (plain.position, plain.previous, plain.current)
 }
