@@ -38,15 +38,6 @@ proof fn one_more_sample(
   }
 
   claim accounts_for(trace + [sample], setup, next_complete, next)
-
-  prove (trace + [sample])[..trace.size] == trace
-
-  if last_edge(trace + [sample], setup) is some(edge)
-      and current is some(before)
-      and next is some(frame)
-      and edge.at - before.end < setup.gap {
-    one_more_edge(before, bursts_in(trace, setup)[complete.size], edge, frame)
-  }
 }
 
 // Whether a frame is an earlier one with an edge added.
@@ -59,10 +50,4 @@ spec fn extends(before: Frame, edge: ClockEdge, after: Frame) -> Bool {
     and every age in 1..64 {
       has_bit(after.levels, age) == has_bit(before.levels, age - 1)
     }
-}
-
-proof fn one_more_edge(before: Frame, burst: [ClockEdge], edge: ClockEdge, after: Frame) {
-  require records(before, burst), extends(before, edge, after)
-  require edge.direction != burst[burst.size - 1].direction
-  claim records(after, burst + [edge])
 }

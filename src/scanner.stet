@@ -60,6 +60,8 @@ fn Scanner.plain_scan(edit self, samples: [u8]) -> List<Frame> {
   for i, sample in samples {
     invariant complete.size <= i
     invariant previous == (@seen + samples[..i]).last()
+
+    // The type's claim holds after each sample, and not only after each piece.
     invariant accounts_for(@seen + samples[..i], @setup, @returned + complete, current)
 
     spec trace = @seen + samples[..i]
@@ -70,7 +72,6 @@ fn Scanner.plain_scan(edit self, samples: [u8]) -> List<Frame> {
     }
 
     previous = sample
-    prove @seen + samples[..i + 1] == trace + [sample]
     proof one_more_sample(
       trace,
       sample,
