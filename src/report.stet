@@ -10,6 +10,9 @@ const value_width = 15  // As in "-0.000061035156".
 
 // Adds a frame's line to the output. A column that doesn't apply has a dash.
 pub fn add_line(edit out: Text, frame: Frame, rate: Rate) -> Verdict {
+  // Only a whole frame that holds a number is ok, and every such frame is.
+  claim (result is :ok) == (frame.decode() is :word(word) and Reading.of(word.bits) is :value(_))
+
   out.add(timing.seconds_at(frame.start, rate))
   match frame.decode() {
     :word(word) => match Reading.of(word.bits) {
