@@ -1,0 +1,71 @@
+#!/usr/bin/env python3
+"""Runs long traces through the built program, $PROGRAM, and checks every line that it prints."""
+import math
+import os
+import struct
+import subprocess
+
+RATE = 24_000_000
+REST = bytes(24)  # One microsecond.
+COMMAND = [os.environ["PROGRAM"], "--rate", str(RATE), "--gap", "1us"]
+MODES = ["rising", "falling", "shifted"]
+
+
+def pulses(byte, is_on_falling):
+    """Returns eight pulses. The edge that a bit isn't sampled on sees its opposite."""
+    samples = bytearray()
+    for n in range(8):
+        bit = byte >> (7 - n) & 1
+        at_rising = bit ^ is_on_falling(n)
+        samples += bytes([1 + 2 * at_rising, 2 * (1 - at_rising)])
+    return bytes(samples)
+
+
+ON_RISING = [pulses(byte, lambda n: False) for byte in range(256)]
+ON_FALLING = [pulses(byte, lambda n: True) for byte in range(256)]
+FIRST_ON_FALLING = [pulses(byte, lambda n: n == 0) for byte in range(256)]
+
+
+def frame(mode, word):
+    high = [ON_RISING, ON_FALLING, FIRST_ON_FALLING][mode]
+    low = [ON_RISING, ON_FALLING, ON_RISING][mode]
+    return ON_RISING[mode] + high[word >> 8] + low[word & 255]
+
+
+def check(line, start, mode, word):
+    time, mode_name, bits, value, fault = line.split(maxsplit=4)
+    assert time == "%d.%09d" % divmod(start * 10**9 // RATE, 10**9), line
+    assert (mode_name, bits) == (MODES[mode], f"0x{word:04x}"), line
+    (expected,) = struct.unpack(">e", word.to_bytes(2, "big"))
+    if math.isnan(expected):
+        assert (value, fault) == ("-", "sensor fault: NaN"), line
+    else:
+        # The value is printed with the digits that single precision needs.
+        assert struct.unpack("f", struct.pack("f", float(value))) == (expected,), line
+        assert fault == "ok", line
+
+
+def every_word_in_every_mode():
+    sent = [(mode, word) for word in range(1 << 16) for mode in range(3)]
+    with open("trace", "wb") as trace:
+        trace.writelines(REST + frame(mode, word) for mode, word in sent)
+    run = subprocess.run(COMMAND + ["trace"], capture_output=True, text=True)
+    lines = run.stdout.splitlines()
+    assert (run.returncode, run.stderr, len(lines)) == (1, "", len(sent)), run.stderr
+    for n, (line, (mode, word)) in enumerate(zip(lines, sent)):
+        check(line, n * (len(REST) + 48) + len(REST), mode, word)
+
+
+def more_samples_than_32_bits_can_count():
+    quiet, count = bytes(1 << 20), 4100
+    run = subprocess.Popen(COMMAND, stdin=subprocess.PIPE, stdout=subprocess.PIPE)
+    for _ in range(count):
+        run.stdin.write(quiet)
+    output, _ = run.communicate(frame(2, 0xC920))
+    assert run.returncode == 0
+    (line,) = output.decode().splitlines()
+    check(line, count * len(quiet), 2, 0xC920)
+
+
+every_word_in_every_mode()
+more_samples_than_32_bits_can_count()
