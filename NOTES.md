@@ -20,3 +20,19 @@ SPEC.md doesn't give the sensor's protocol or the trace's format, so these were 
 3. A NaN is reported as a sensor fault, and never as a number.
 4. The fast decoder gives the same words as a plain scan of every sample.
 5. No frame is lost or reported twice, and a broken frame doesn't spoil the next one.
+
+## Other rules that a user would notice
+- An edge is at the first sample that shows the clock's new level, and the data is read from that
+  same sample. A trace's first sample is never an edge.
+- The clock may rest high or low. Bit N is on a frame's Nth rising or Nth falling edge either way.
+- A line's time is that of its frame's first edge, counted from the trace's first sample and rounded
+  down to the nanosecond.
+- The start and the end of a trace count as rests. A frame that they cut short is broken, and one
+  that has its 48 edges is whole.
+- Glitches aren't filtered out. Even a lone edge is reported, as a frame with too few edges.
+- The status byte's upper six bits are ignored.
+- An infinity isn't a NaN, so it's printed as `Infinity` or `-Infinity`, with no fault.
+- A value has the fewest digits that identify it in single precision, as in `0.099975586` or
+  `5.9604645e-8`. Negative zero is printed as `0`.
+- `--gap` is a whole number of microseconds, is rounded up to whole samples, and has to be longer
+  than one sample.
