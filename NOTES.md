@@ -33,6 +33,9 @@ SPEC.md doesn't give the sensor's protocol or the trace's format, so these were 
 - The status byte's upper six bits are ignored.
 - An infinity isn't a NaN, so it's printed as `Infinity` or `-Infinity`, with no fault.
 - A value has the fewest digits that identify it in single precision, as in `0.099975586` or
-  `5.9604645e-8`. Negative zero is printed as `0`.
+  `5.9604645e-8`. Its last digit is the nearest that does, and a tie goes away from zero. Only a value
+  below a millionth has an exponent. Negative zero is printed as `0`.
+- The value's column is 15 wide. A few tiny negative values, such as `-0.0000010728836`, need 16, and
+  push the fault one place to the right.
 - `--gap` is a whole number of microseconds, is rounded up to whole samples, and has to be longer
   than one sample.

@@ -1,7 +1,7 @@
 // These tests run the real main on a simulated machine.
-import half { F16 }
 import random
 import server/scenarios { CommandResult, run_command, start_command }
+import ./value_model { value_text }
 
 // Returns a trace of clock pulses that carry these bits, and then a rest of 100 samples. The clock
 // is channel 0 and the data is channel 1, which holds still through each pulse.
@@ -143,8 +143,8 @@ fn model_line(rising: [u8], falling: [u8]) -> Text {
     else => return "- - - broken: unknown clock mode (status 0x{status.hex(2)})"
   }
 
-  if word % 0x8000 > 0x7c00 { return "{mode} 0x{word.hex(4)} - sensor fault: NaN" }
-  "{mode} 0x{word.hex(4)} {F16.from_bits(u16(word))} ok"
+  value = value_text(word) else return "{mode} 0x{word.hex(4)} - sensor fault: NaN"
+  "{mode} 0x{word.hex(4)} {value} ok"
 }
 
 fn number_from(bits: [u8]) -> Int {

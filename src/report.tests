@@ -1,3 +1,5 @@
+import ./value_model { value_text }
+
 // Reports a frame whose data holds still through each pulse, so that every mode sees the same bits.
 fn line_for(status: u8, word: u16, edge_count: Size = 48) -> (Text, Verdict) {
   bits = u64(status) * 0x1_0000 + word
@@ -12,6 +14,17 @@ test "a reading has its time, mode, raw bits and value" {
   expect line_for(0, 0x4d60) == ("1.500000000  rising   0x4d60             21.5  ok\n", :ok)
   expect line_for(1, 0x8400) == ("1.500000000  falling  0x8400  -0.000061035156  ok\n", :ok)
   expect line_for(2, 0x0001) == ("1.500000000  shifted  0x0001     5.9604645e-8  ok\n", :ok)
+}
+
+test "every value has the fewest digits that identify it" {
+  for word in 0..=0xffff {
+    (line, _) = line_for(0, u16(word))
+    expect line.words().get(3) == (value_text(word) else "-")
+  }
+}
+
+test "a value that's wider than its column is printed whole, and apart from its neighbors" {
+  expect line_for(0, 0x8012) == ("1.500000000  rising   0x8012  -0.0000010728836  ok\n", :ok)
 }
 
 test "an infinity isn't a fault, and the raw bits tell the two zeros apart" {
