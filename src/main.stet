@@ -57,7 +57,12 @@ fn decode(path: Path?, setup: Setup, rate: Rate) -> Tally {
   var scanner = Scanner.new(setup), tally = Tally {}
   io.with_stdout(print => {
     loop {
-      size = input.fill(1) catch cause { fail Unreadable { cause } }
+      size = input.fill(1) catch cause {
+        // A frame that hasn't ended gets no line, since the rest of its edges may be unread.
+        if scanner.ended_frame() is some(last) { print(tally.lines_for([last], rate)) }
+        fail Unreadable { cause }
+      }
+
       if size == 0 { break }
       print(tally.lines_for(scanner.scan(input.buffered()), rate))
       input.skip(input.buffered().size)

@@ -1,5 +1,6 @@
 // These tests run the real main on a simulated machine.
 import random
+import system { FakeDisk, FakeEnv, FakeLog, FakeStdout }
 import server/scenarios { CommandResult, run_command, start_command }
 import ./value_model { value_text }
 
@@ -184,5 +185,95 @@ test "the output matches a model, on noisy traces" (bursts: [Burst], seed: u64) 
     expect outcome.stdout.lines().map(line => line.words().list().join(" ")) == expected
     is_clean = not expected.is_empty() and expected.all(line => line.ends_with(" ok"))
     expect outcome.exit_code == if is_clean { 0 } else { 1 }
+  })
+}
+
+// Standard input that arrives in these pieces, and then ends or fails.
+shared type Pipe { pieces: List<List<u8>>, is_broken: Bool = false }
+
+Pipe is Stdin {
+  fn read(edit self, max_bytes: Int) -> Stdin.read {
+    @pieces.retain(piece => not piece.is_empty())
+    if @pieces.is_empty() {
+      return if @is_broken { :failed(:denied) } else { :closed }
+    }
+
+    rest = @pieces[0].split_off(min(max_bytes, @pieces[0].size))
+    :ok(replace(edit @pieces[0], rest))
+  }
+
+  fn read_into(edit self, edit into: [u8]) -> Stdin.read_into {
+    match @read(into.size) {
+      :ok(piece) => {
+        for at, sample in piece { into[at] = sample }
+        :ok(piece.size)
+      }
+      :failed(reason) => :failed(reason)
+      else => :closed
+    }
+  }
+
+  fn open_file(edit self) -> Stdin.open_file { :stream }
+  fn stat_file(self) -> Stdin.stat_file { :stream }
+}
+
+// A scene's input can't fail, so this calls main directly.
+fn run_on(take pipe: Pipe) -> CommandResult {
+  var env = FakeEnv.new(), stdout = FakeStdout.new(), log = FakeLog.new(), exit_code = 0
+  env.arguments = ["--rate", "1000000"]
+  with Env = take env, Stdin = take pipe, Stdout, Console = edit stdout, Log = edit log {
+    exit_code = main()
+  }
+
+  CommandResult { exit_code, stdout: stdout.out.utf8_lossy(), stderr: log.lines.join("\n") }
+}
+
+// The frames' last edges are samples 95, 299 and 495. The second begins like a whole frame.
+const three_frames = pulses(0x00_4d60) + pulses(0x00_4d60 * 4, 26) + pulses(0x00_7e00)
+
+const three_lines: List<Text> = [
+  warm,
+  "0.000197000  -        -                     -  broken: too many edges (52, not 48)\n",
+  "0.000401000  rising   0x7e00                -  sensor fault: NaN\n",
+]
+
+test "the lines are the same wherever a read ends" {
+  for cut in 0..=three_frames.size {
+    expect run_on(Pipe { pieces: [three_frames[..cut], three_frames[cut..]] })
+      == CommandResult { exit_code: 1, stdout: three_lines.join("") }
+  }
+}
+
+test "after a failed read, just the frames that a rest had ended have lines" {
+  for cut in 0..=three_frames.size {
+    ended = [95, 299, 495].count(last_edge => cut - last_edge >= 100)
+    expect run_on(Pipe { pieces: [three_frames[..cut]], is_broken: true }) == CommandResult {
+      exit_code: 2,
+      stdout: three_lines[..ended].join(""),
+      stderr: `halfdecode: "standard input": access is denied`,
+    }
+  }
+}
+
+test "whichever call the disk fails, the user gets the first lines and is told" with scenarios {
+  // Each frame is in a piece of its own.
+  quiet = List.filled(20_000, u8(0))
+  samples = pulses(0x00_4d60) + quiet + pulses(0x00_4d60) + quiet + pulses(0x00_4d60)
+  lines = ["0.000001000", "0.020197000", "0.040393000"].map(time => time + warm[11..])
+  with_tool(() => {
+    scenarios.write_file("in", samples)
+    var endings = List<(Int, Int)>()  // How many lines, and the exit code.
+    for calls in 0..20 {
+      scenarios.main_host().edit_disk(disk => { disk.failing_calls = [calls] })
+      outcome = run_command("--rate 1000000 in")
+      count = outcome.stdout.lines().size
+      expect outcome.stdout == lines[..count].join("")
+      has_failed = scenarios.main_host().edit_disk(disk => disk.failing_calls.is_empty())
+      expect outcome.exit_code == if has_failed { 2 } else { 0 }
+      expect outcome.stderr.starts_with(`halfdecode: "in": `) == has_failed
+      endings.push_unique((count, outcome.exit_code))
+    }
+
+    expect endings == [(0, 2), (1, 2), (2, 2), (3, 2), (3, 0)]
   })
 }

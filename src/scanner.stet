@@ -98,6 +98,13 @@ pub fn Scanner.last_frame(self) -> Frame? {
   @current
 }
 
+// Returns the frame that `scan` holds back, if the clock has rested so long that no later sample
+// could add to it.
+pub fn Scanner.ended_frame(self) -> Frame? {
+  frame = try @current
+  if @position - frame.end >= @setup.gap { frame } else { none }
+}
+
 inline fn is_high(sample: u8, channel: Channel) -> Bool { sample & (u8(1) << channel) != 0 }
 
 // Adds an edge to the current frame, or after a gap, completes that frame and starts another.

@@ -67,5 +67,24 @@ def more_samples_than_32_bits_can_count():
     check(line, count * len(quiet), 2, 0xC920)
 
 
+def a_file_that_shrinks_while_it_is_read():
+    # The first frames' lines overfill the pipe, so the program is still among them at the cut.
+    count, quiet = 50_000, bytes(1 << 20)
+    first = b"".join(REST + frame(1, word) for word in range(count))
+    with open("shrinking", "wb") as trace:
+        trace.write(first + quiet + quiet + frame(0, 0))
+    run = subprocess.Popen(
+        COMMAND + ["shrinking"], stdout=subprocess.PIPE, stderr=subprocess.PIPE, text=True
+    )
+    lines = [run.stdout.readline()]
+    os.truncate("shrinking", len(first) + len(quiet))
+    lines += run.stdout.readlines()
+    assert (run.wait(), len(lines)) == (2, count), len(lines)
+    assert run.stderr.read().startswith('halfdecode: "shrinking": ')
+    for word, line in enumerate(lines):
+        check(line.rstrip(), word * (len(REST) + 48) + len(REST), 1, word)
+
+
 every_word_in_every_mode()
+a_file_that_shrinks_while_it_is_read()
 more_samples_than_32_bits_can_count()
