@@ -1,6 +1,6 @@
 // What a waveform means, in terms of its clock edges. Only claims use this, and it calls none of
 // the code that they check.
-import ./frame { Edge, Frame, Mode, Word }
+import ./frame { Decoded, Edge, Frame, Mode, Word }
 import ./scanner { Setup }
 
 pub spec data ClockEdge { at: Int, direction: Edge, level: Bool }
@@ -76,6 +76,44 @@ pub spec fn carries(burst: [ClockEdge], word: Word) -> Bool {
   }
 }
 
+// The number that some levels spell, most significant bit first.
+spec fn number_from(levels: [Bool]) -> Int {
+  last = levels.last() else return 0
+  2 * number_from(levels[..levels.size - 1]) + Int(last)
+}
+
+// What a burst holds: a word, or the reason that it has none.
+pub spec fn content_of(burst: [ClockEdge]) -> Decoded {
+  rising = levels_at(burst, :rising)
+  falling = levels_at(burst, :falling)
+  if burst.size > 48 { return :broken(:too_many_edges) }
+  if rising.size < 24 or falling.size < 24 { return :broken(:too_few_edges) }
+
+  mode = mode_sent(burst) else return :broken(:unknown_mode(u8.wrap(number_from(rising[..8]))))
+  levels = match mode {
+    :rising => rising[8..]
+    :falling => falling[8..]
+    :shifted => [falling[8]] + rising[9..]
+  }
+
+  :word(Word { mode, bits: u16.wrap(number_from(levels)) })
+}
+
+// A number is the one that its bits spell.
+proof fn bits_spell(number: u16, levels: [Bool]) {
+  require levels.size <= 16 and number < 1 << levels.size
+  require every n in 0..levels.size { has_bit(number, levels.size - 1 - n) == levels[n] }
+  decreases levels.size
+
+  claim number_from(levels) == number
+
+  if levels.size > 0 {
+    prove every k in 0..16 { has_bit(number / 2, k) == has_bit(number, k + 1) } by bits
+    prove has_bit(number, 0) == levels[levels.size - 1]
+    bits_spell(number / 2, levels[..levels.size - 1])
+  }
+}
+
 // Edges alternate, so those in one direction are every other one.
 proof fn every_other_edge(burst: [ClockEdge], first: Edge, direction: Edge) {
   require every n in 0..burst.size { (burst[n].direction == first) == (n % 2 == 0) }
@@ -99,4 +137,26 @@ pub proof fn decoding_follows_the_edges(frame: Frame, burst: [ClockEdge]) {
 
   every_other_edge(burst, frame.first_edge, :rising)
   every_other_edge(burst, frame.first_edge, :falling)
+}
+
+// Decoding a frame gives just what its burst holds.
+pub proof fn decoding_gives_the_content(frame: Frame, burst: [ClockEdge]) {
+  require records(frame, burst)
+
+  claim frame.decode() == content_of(burst)
+
+  spec rising = levels_at(burst, :rising)
+  spec falling = levels_at(burst, :falling)
+  every_other_edge(burst, frame.first_edge, :rising)
+  every_other_edge(burst, frame.first_edge, :falling)
+  decoding_follows_the_edges(frame, burst)
+  match frame.decode() {
+    :word(word) => match word.mode {
+      :rising => bits_spell(word.bits, rising[8..])
+      :falling => bits_spell(word.bits, falling[8..])
+      :shifted => bits_spell(word.bits, [falling[8]] + rising[9..])
+    }
+    :broken(:unknown_mode(status)) => bits_spell(status, rising[..8])
+    :broken(_) => {}
+  }
 }
