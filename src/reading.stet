@@ -17,4 +17,4 @@ fn is_nan(word: u16) -> Bool {
 }
 
 // IEEE 754 defines a NaN as an exponent of all ones, with a fraction that isn't zero.
-spec fn has_nan_pattern(word: u16) -> Bool { word & 0x7c00 == 0x7c00 and word & 0x03ff != 0 }
+pub spec fn has_nan_pattern(word: u16) -> Bool { word & 0x7c00 == 0x7c00 and word & 0x03ff != 0 }

@@ -1,5 +1,8 @@
 // The output, which has a line for each frame: its time, mode, raw bits, value and fault.
-import ./frame { Broken, Frame, edges_per_frame }
+import codec
+import half { F16 }
+import ./frame { Broken, Frame, Word, edges_per_frame }
+import ./listing { bits_column, fault_column, hex_digits, line_text, mode_column, value_column }
 import ./reading { Reading }
 import ./timing { Rate }
 
@@ -10,23 +13,34 @@ const value_width = 15  // As in "-0.000061035156".
 
 // Adds a frame's line to the output. A column that doesn't apply has a dash.
 pub fn add_line(edit out: Text, frame: Frame, rate: Rate) -> Verdict {
+  claim out == old out + line_text(frame.start, frame.edge_count, frame.decode(), rate)
+
   // Only a whole frame that holds a number is ok, and every such frame is.
   claim (result is :ok) == (frame.decode() is :word(word) and Reading.of(word.bits) is :value(_))
 
   out.add(timing.seconds_at(frame.start, rate))
+  spec content = frame.decode()
+  proof if content is :word(word) { name_fills_the_column(word) }
+  prove "-".pad_end(7) == "-      "
+  prove "-".pad_start(15) == "              -"
   match frame.decode() {
     :word(word) => match Reading.of(word.bits) {
       :value(value) => {
-        add_columns(edit out, word.mode.name, "0x{word.bits.hex(4)}", "{value}", "ok")
+        add_columns(edit out, word.mode.name, word_in_hex(word.bits), "{value}", "ok")
+        prove value == F16.from_bits(word.bits)
+        prove "{value}".pad_start(15) == value_column(content)
+        prove out == old out + line_text(frame.start, frame.edge_count, content, rate)
         :ok
       }
       :sensor_fault => {
-        add_columns(edit out, word.mode.name, "0x{word.bits.hex(4)}", "-", "sensor fault: NaN")
+        add_columns(edit out, word.mode.name, word_in_hex(word.bits), "-", "sensor fault: NaN")
+        prove out == old out + line_text(frame.start, frame.edge_count, content, rate)
         :fault
       }
     }
     :broken(reason) => {
       add_columns(edit out, "-", "-     ", "-", "broken: {explain(reason, frame.edge_count)}")
+      prove out == old out + line_text(frame.start, frame.edge_count, content, rate)
       :fault
     }
   }
@@ -36,10 +50,29 @@ fn add_columns(edit out: Text, mode: Str, bits: Str, value: Str, fault: Str) {
   out.add("  {mode.pad_end(mode_width)}  {bits}  {value.pad_start(value_width)}  {fault}\n")
 }
 
+// A proof can see the digits that `codec.hex` writes, and not those of `Int.hex`.
+fn word_in_hex(bits: u16) -> Text {
+  claim result == "0x" + hex_digits(bits / 256) + hex_digits(bits % 256)
+
+  "0x{codec.hex(bits.be_bytes())}"
+}
+
 fn explain(reason: Broken, edge_count: Size) -> Text {
+  claim "broken: " + result == fault_column(:broken(reason), edge_count)
+
   match reason {
     :too_few_edges => "too few edges ({edge_count}, not {edges_per_frame})"
     :too_many_edges => "too many edges ({edge_count}, not {edges_per_frame})"
-    :unknown_mode(status) => "unknown clock mode (status 0x{status.hex(2)})"
+    :unknown_mode(status) => "unknown clock mode (status 0x{codec.hex([status])})"
+  }
+}
+
+proof fn name_fills_the_column(word: Word) {
+  claim word.mode.name.pad_end(mode_width) == mode_column(:word(word))
+
+  match word.mode {
+    :rising => prove word.mode.name.pad_end(mode_width) == "rising "
+    :falling => prove word.mode.name.pad_end(mode_width) == "falling"
+    :shifted => prove word.mode.name.pad_end(mode_width) == "shifted"
   }
 }

@@ -1,0 +1,88 @@
+// What the output has to say, byte for byte. Only claims use this, and it calls none of the code
+// that they check.
+import half { F16 }
+import ./frame { Decoded }
+import ./reading { has_nan_pattern }
+import ./timing { Rate, time_text }
+
+// The line for a frame that starts at this sample.
+pub spec fn line_text(start: Int, edge_count: Int, content: Decoded, rate: Rate) -> [u8] {
+  time_text(start, rate)
+    + "  "
+    + mode_column(content)
+    + "  "
+    + bits_column(content)
+    + "  "
+    + value_column(content)
+    + "  "
+    + fault_column(content, edge_count)
+    + "\n"
+}
+
+pub spec fn mode_column(content: Decoded) -> [u8] {
+  :word(word) = content else return "-      "
+  match word.mode {
+    :rising => "rising "
+    :falling => "falling"
+    :shifted => "shifted"
+  }
+}
+
+pub spec fn bits_column(content: Decoded) -> [u8] {
+  :word(word) = content else return "-     "
+  "0x" + hex_digits(word.bits / 256) + hex_digits(word.bits % 256)
+}
+
+// A NaN has a dash and no number, and so does a broken frame.
+pub spec fn value_column(content: Decoded) -> [u8] {
+  if content is :word(word) and not has_nan_pattern(word.bits) {
+    "{F16.from_bits(word.bits)}".pad_start(15)
+  } else {
+    "              -"
+  }
+}
+
+pub spec fn fault_column(content: Decoded, edge_count: Int) -> [u8] {
+  match content {
+    :word(word) => if has_nan_pattern(word.bits) { "sensor fault: NaN" } else { "ok" }
+    :broken(:too_few_edges) => "broken: too few edges ({edge_count}, not 48)"
+    :broken(:too_many_edges) => "broken: too many edges ({edge_count}, not 48)"
+    :broken(:unknown_mode(status)) =>
+      "broken: unknown clock mode (status 0x" + hex_digits(status) + ")"
+  }
+}
+
+// A byte's two digits.
+pub spec fn hex_digits(byte: Int) -> [u8] { [hex_digit(byte / 16), hex_digit(byte % 16)] }
+
+spec fn hex_digit(n: Int) -> u8 {
+  u8.wrap(if n < 10 { '0' + n } else { 'a' + n - 10 })
+}
+
+// Whether a frame holds a reading that can be used.
+pub spec fn is_number(content: Decoded) -> Bool {
+  content is :word(word) and not has_nan_pattern(word.bits)
+}
+
+// What must never go wrong for someone who reads a line, stated without its columns' definitions.
+pub proof fn a_line_never_misleads(start: Int, edge_count: Int, content: Decoded, rate: Rate) {
+  spec line = line_text(start, edge_count, content, rate)
+  spec after_time = line[time_text(start, rate).size..]
+
+  claim line.ends_with("ok\n") == is_number(content)
+
+  // A broken frame shows no mode, no bits and no value.
+  claim if content is :broken(_) {
+    after_time.starts_with("  -        -                     -  broken: ")
+  }
+
+  // After its raw bits, a NaN shows nothing but a dash and the fault.
+  claim if content is :word(word) and has_nan_pattern(word.bits) {
+    after_time[17..] == "                -  sensor fault: NaN\n"
+  }
+
+  // The raw bits read back as the word.
+  claim if content is :word(word) {
+    after_time[11..13] == "0x" and value_of_digits(after_time[13..17], 16) == word.bits
+  }
+}
