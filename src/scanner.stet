@@ -6,7 +6,7 @@ part batched_scan, scan_proof
 
 import masks
 import ./frame { Frame }
-import ./waveform { ClockEdge, bursts_in, last_edge, records }
+import ./waveform { ClockEdge, bursts_in, ended_bursts_in, last_edge, records, records_all }
 
 const max_samples = 1 << 56  // The most that a Size can count, which is two years at a gigahertz.
 
@@ -20,12 +20,13 @@ pub data Setup {
 
 // The state between one piece of a trace and the next, so that a trace needn't fit in memory.
 pub type Scanner {
-  setup: Setup,
+  pub readonly setup: Setup,
   position: Size = 0,  // How many samples have been scanned.
   previous: u8? = none,  // The last of them.
   current: Frame? = none,  // The latest frame, which may still get more edges.
-  seen: ProofOnly<List<u8>> = proof_only([]),  // The trace so far.
-  returned: ProofOnly<List<Frame>> = proof_only([]),  // Every frame that a scan has returned.
+  pub readonly seen: ProofOnly<List<u8>> = proof_only([]),  // The trace so far.
+  // Every frame that a scan has returned.
+  pub readonly returned: ProofOnly<List<Frame>> = proof_only([]),
 }
   claim @position == @seen.size and @previous == @seen.last()
 
@@ -33,7 +34,7 @@ pub type Scanner {
   claim accounts_for(@seen, @setup, @returned, @current)
 
 pub fn Scanner.new(setup: Setup) -> Scanner {
-  claim result.setup == setup and result.seen.is_empty()
+  claim result.setup == setup and result.seen.is_empty() and result.returned.is_empty()
 
   Scanner { setup }
 }
@@ -94,6 +95,7 @@ fn Scanner.plain_scan(edit self, samples: [u8]) -> List<Frame> {
 // Returns the trace's last frame, which `scan` holds back. It's none if the clock never moved.
 pub fn Scanner.last_frame(self) -> Frame? {
   claim accounts_for(@seen, @setup, @returned, result)
+  claim records_all(followed_by(@returned, result), bursts_in(@seen, @setup))
 
   @current
 }
@@ -101,8 +103,14 @@ pub fn Scanner.last_frame(self) -> Frame? {
 // Returns the frame that `scan` holds back, if the clock has rested so long that no later sample
 // could add to it.
 pub fn Scanner.ended_frame(self) -> Frame? {
+  claim records_all(followed_by(@returned, result), ended_bursts_in(@seen, @setup))
+
   frame = try @current
   if @position - frame.end >= @setup.gap { frame } else { none }
+}
+
+pub spec fn followed_by(frames: [Frame], last: Frame?) -> [Frame] {
+  if last is some(frame) { frames + [frame] } else { frames }
 }
 
 inline fn is_high(sample: u8, channel: Channel) -> Bool { sample & (u8(1) << channel) != 0 }

@@ -32,6 +32,39 @@ pub spec fn bursts_in(trace: [u8], setup: Setup) -> [[ClockEdge]] {
   }
 }
 
+// The bursts that a rest has ended. If more of the trace is still to come, only these are certain.
+pub spec fn ended_bursts_in(trace: [u8], setup: Setup) -> [[ClockEdge]] {
+  bursts = bursts_in(trace, setup)
+  if bursts.last() is some(burst)
+      and burst.last() is some(latest)
+      and trace.size - latest.at < setup.gap {
+    bursts[..bursts.size - 1]
+  } else {
+    bursts
+  }
+}
+
+// Whatever comes later in a trace, it doesn't change a burst that has ended.
+pub proof fn ended_bursts_stay(trace: [u8], size: Int, setup: Setup) {
+  require 0 <= size <= trace.size
+  decreases trace.size
+
+  claim ended_bursts_in(trace[..size], setup).is_prefix_of(ended_bursts_in(trace, setup))
+  claim ended_bursts_in(trace[..size], setup).is_prefix_of(bursts_in(trace, setup))
+
+  if size < trace.size {
+    spec earlier = trace[..trace.size - 1]
+    ended_bursts_stay(earlier, size, setup)
+    prove earlier[..size] == trace[..size]
+    prove ended_bursts_in(earlier, setup).is_prefix_of(ended_bursts_in(trace, setup))
+  }
+}
+
+// Whether each burst has exactly one frame, in order.
+pub spec fn records_all(frames: [Frame], bursts: [[ClockEdge]]) -> Bool {
+  frames.size == bursts.size and every n in 0..frames.size { records(frames[n], bursts[n]) }
+}
+
 // Whether a frame is a true record of a burst of edges.
 pub spec fn records(frame: Frame, burst: [ClockEdge]) -> Bool {
   burst.size >= 1
