@@ -4,6 +4,22 @@ import half { F16 }
 import ./frame { Decoded }
 import ./reading { has_nan_pattern }
 import ./timing { Rate, time_text }
+import ./waveform { ClockEdge, content_of }
+
+// The whole output: a line for each burst of clock edges, in order, and nothing else.
+pub spec fn listing_of(bursts: [[ClockEdge]], rate: Rate) -> [u8] {
+  bursts.flat_map(burst => burst_line(burst, rate))
+}
+
+// How many of those lines have a fault.
+pub spec fn faults_in(bursts: [[ClockEdge]]) -> Int {
+  bursts.count(burst => not is_number(content_of(burst)))
+}
+
+spec fn burst_line(burst: [ClockEdge], rate: Rate) -> [u8] {
+  first = burst.first() else return []
+  line_text(first.at, burst.size, content_of(burst), rate)
+}
 
 // The line for a frame that starts at this sample.
 pub spec fn line_text(start: Int, edge_count: Int, content: Decoded, rate: Rate) -> [u8] {

@@ -1,8 +1,7 @@
 // halfdecode --rate HZ [--clock N] [--data N] [--gap TIME] [TRACE]
 import cli
 import io
-import ./frame { Frame }
-import ./report
+import ./report { Tally }
 import ./scanner { Channel, Scanner, Setup }
 import ./timing { Rate }
 
@@ -28,7 +27,6 @@ Options is cli.Cli {
 }
 
 type Unreadable { cause: io.Error }
-type Tally { frames: Int = 0, faults: Int = 0 }
 
 fn setup_for(options: Options) -> Setup {
   gap = timing.samples_in(options.gap, options.rate)
@@ -38,17 +36,6 @@ fn setup_for(options: Options) -> Setup {
   }
 
   Setup { clock: options.clock, data: options.data, gap }
-}
-
-// Returns the frames' lines, and counts them.
-fn Tally.lines_for(edit self, frames: [Frame], rate: Rate) -> Text {
-  var lines = ""
-  for frame in frames {
-    @frames += 1
-    if report.add_line(edit lines, frame, rate) is :fault { @faults += 1 }
-  }
-
-  lines
 }
 
 // Prints each piece's frames before it reads the next, so a long trace takes little memory.

@@ -2,14 +2,37 @@
 import codec
 import half { F16 }
 import ./frame { Broken, Frame, Word, edges_per_frame }
-import ./listing { bits_column, fault_column, hex_digits, line_text, mode_column, value_column }
+import ./listing {
+  faults_in, is_number, listing_of, bits_column, fault_column, hex_digits, line_text, mode_column,
+  value_column,
+}
 import ./reading { Reading }
 import ./timing { Rate }
+import ./waveform { ClockEdge, content_of, decoding_gives_the_content, records_all }
 
 pub type Verdict = ok | fault
 
 const mode_width = 7    // As in "falling".
 const value_width = 15  // As in "-0.000061035156".
+
+pub data Tally { frames: Int = 0, faults: Int = 0 }
+
+// Returns the frames' lines, and counts them.
+pub fn Tally.lines_for(edit self, frames: [Frame], rate: Rate) -> Text {
+  claim result == lines_of(frames, rate)
+  claim @frames == old @frames + frames.size and @faults == old @faults + faults_among(frames)
+
+  var lines = ""
+  for n, frame in frames {
+    invariant lines == lines_of(frames[..n], rate)
+    invariant @frames == old @frames + n and @faults == old @faults + faults_among(frames[..n])
+
+    @frames += 1
+    if add_line(edit lines, frame, rate) is :fault { @faults += 1 }
+  }
+
+  lines
+}
 
 // Adds a frame's line to the output. A column that doesn't apply has a dash.
 pub fn add_line(edit out: Text, frame: Frame, rate: Rate) -> Verdict {
@@ -74,5 +97,29 @@ proof fn name_fills_the_column(word: Word) {
     :rising => prove word.mode.name.pad_end(mode_width) == "rising "
     :falling => prove word.mode.name.pad_end(mode_width) == "falling"
     :shifted => prove word.mode.name.pad_end(mode_width) == "shifted"
+  }
+}
+
+pub spec fn lines_of(frames: [Frame], rate: Rate) -> [u8] {
+  frames.flat_map(frame => line_text(frame.start, frame.edge_count, frame.decode(), rate))
+}
+
+pub spec fn faults_among(frames: [Frame]) -> Int {
+  frames.count(frame => not is_number(frame.decode()))
+}
+
+// What's reported of the frames is what the listing says of the bursts that they record.
+pub proof fn frames_give_the_listing(frames: [Frame], bursts: [[ClockEdge]], rate: Rate) {
+  require records_all(frames, bursts)
+  decreases frames.size
+
+  claim lines_of(frames, rate) == listing_of(bursts, rate)
+  claim faults_among(frames) == faults_in(bursts)
+
+  if frames.size > 0 {
+    spec n = frames.size - 1
+    frames_give_the_listing(frames[..n], bursts[..n], rate)
+    decoding_gives_the_content(frames[n], bursts[n])
+    prove frames == frames[..n] + [frames[n]] and bursts == bursts[..n] + [bursts[n]]
   }
 }
