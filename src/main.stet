@@ -1,9 +1,12 @@
 // halfdecode --rate HZ [--clock N] [--data N] [--gap TIME] [TRACE]
 import cli
 import io
-import ./report { Tally }
-import ./scanner { Channel, Scanner, Setup }
+import system
+import ./listing { faults_in, listing_of }
+import ./report { Tally, faults_among, frames_give_the_listing, lines_of }
+import ./scanner { Channel, Scanner, Setup, followed_by }
 import ./timing { Rate }
+import ./waveform { bursts_in, ended_bursts_in }
 
 const program = "halfdecode"
 
@@ -39,34 +42,84 @@ fn setup_for(options: Options) -> Setup {
 }
 
 // Prints each piece's frames before it reads the next, so a long trace takes little memory.
-fn decode(path: Path?, setup: Setup, rate: Rate) -> Tally {
-  var input = io.reader_or_stdin(path) catch cause { fail Unreadable { cause } }
-  var scanner = Scanner.new(setup), tally = Tally {}
-  io.with_stdout(print => {
-    loop {
-      size = input.fill(1) catch cause {
-        // A frame that hasn't ended gets no line, since the rest of its edges may be unread.
-        if scanner.ended_frame() is some(last) { print(tally.lines_for([last], rate)) }
-        fail Unreadable { cause }
-      }
+fn decode(edit input: io.Reader, setup: Setup, rate: Rate) -> Tally {
+  proved require input.position() == 0 and input.end == system.no_limit
+  claim never uses files except [files.read]
+  claim never uses programs
 
-      if size == 0 { break }
-      print(tally.lines_for(scanner.scan(input.buffered()), rate))
-      input.skip(input.buffered().size)
+  // The output is the listing of the whole trace, however the reads cut it up.
+  claim every trace: List<u8> {
+    if succeeds and io.holds(old input.name, trace) {
+      io.printed() == listing_of(bursts_in(trace, setup), rate)
+        and result.frames == bursts_in(trace, setup).size
+        and result.faults == faults_in(bursts_in(trace, setup))
+    }
+  }
+
+  // After a failed read, it's the listing of the bursts that had ended.
+  claim every trace: List<u8> {
+    if fails Unreadable and io.holds(old input.name, trace) {
+      input.position() <= trace.size
+        and io.printed() == listing_of(ended_bursts_in(trace[..input.position()], setup), rate)
+    }
+  }
+
+  var scanner = Scanner.new(setup), tally = Tally {}
+  loop {
+    invariant input.name == old input.name and input.end == system.no_limit
+    invariant scanner.setup == setup and input.position() == scanner.seen.size
+    invariant every trace: List<u8> {
+      if io.holds(input.name, trace) { scanner.seen.is_prefix_of(trace) }
     }
 
-    if scanner.last_frame() is some(last) { print(tally.lines_for([last], rate)) }
-  })
+    invariant io.printed() == lines_of(scanner.returned, rate)
+    invariant tally.frames == scanner.returned.size
+    invariant tally.faults == faults_among(scanner.returned)
 
+    size = input.fill(1) catch cause {
+      // A frame that hasn't ended gets no line, since the rest of its edges may be unread.
+      ended = scanner.ended_frame()
+      if ended is some(frame) { print(tally.lines_for([frame], rate)) }
+      proof frames_give_the_listing(
+        followed_by(scanner.returned, ended),
+        ended_bursts_in(scanner.seen, setup),
+        rate,
+      )
+      fail Unreadable { cause }
+    }
+
+    if size == 0 { break }
+    print(tally.lines_for(scanner.scan(input.buffered()), rate))
+    input.skip(input.buffered().size)
+  }
+
+  last = scanner.last_frame()
+  if last is some(frame) { print(tally.lines_for([frame], rate)) }
+  proof frames_give_the_listing(
+    followed_by(scanner.returned, last),
+    bursts_in(scanner.seen, setup),
+    rate,
+  )
   tally
+}
+
+// A proof can't follow a loop's output through `io.with_stdout`, and this needs no buffer, since
+// it's given a piece's lines at once. Most pieces of a quiet trace have none.
+fn print(lines: Str) {
+  if not lines.is_empty() { io.write_stdout(lines) }
 }
 
 fn main() -> u8 {
   options = cli.read<Options>(program) catch e { return cli.report(e) }
   setup = setup_for(options) catch e { return cli.report(e) }
-  tally = decode(options.trace?.path(), setup, options.rate) catch e {
+  var input = io.reader_or_stdin(options.trace?.path()) catch e {
+    return io.report(2, "halfdecode: {e}")
+  }
+
+  tally = decode(edit input, setup, options.rate) catch e {
     return match e {
       Unreadable(unreadable) => io.report(2, "halfdecode: {unreadable.cause}")
+      io.Error(cause) if cause.reason is :closed => 141  // As SIGPIPE would, after `| head`.
       io.Error(cause) => io.report(3, "halfdecode: the output is incomplete: {cause}")
     }
   }
