@@ -16,6 +16,11 @@ pub spec fn faults_in(bursts: [[ClockEdge]]) -> Int {
   bursts.count(burst => not is_number(content_of(burst)))
 }
 
+// Whether there's at least one burst, and each holds a number.
+pub spec fn is_clean(bursts: [[ClockEdge]]) -> Bool {
+  bursts.size > 0 and every burst in bursts { is_number(content_of(burst)) }
+}
+
 spec fn burst_line(burst: [ClockEdge], rate: Rate) -> [u8] {
   first = burst.first() else return []
   line_text(first.at, burst.size, content_of(burst), rate)

@@ -2,10 +2,10 @@
 import cli
 import io
 import system
-import ./listing { faults_in, listing_of }
+import ./listing { faults_in, is_clean, listing_of }
 import ./report { Tally, faults_among, frames_give_the_listing, lines_of }
 import ./scanner { Channel, Scanner, Setup, followed_by }
-import ./timing { Rate }
+import ./timing { Rate, is_rounded_up }
 import ./waveform { bursts_in, ended_bursts_in }
 
 const program = "halfdecode"
@@ -31,7 +31,18 @@ Options is cli.Cli {
 
 type Unreadable { cause: io.Error }
 
+spec fn is_setup_for(options: Options, setup: Setup) -> Bool {
+  setup.clock == options.clock
+    and setup.data == options.data
+    and is_rounded_up(setup.gap, options.gap, options.rate)
+}
+
 fn setup_for(options: Options) -> Setup {
+  claim if succeeds { is_setup_for(options, result) }
+
+  // It refuses just a gap of one sample or less, or of more than an Int can count.
+  claim succeeds == (1_000_000 < options.gap.micros() * options.rate <= Int.max_value() * 1_000_000)
+
   gap = timing.samples_in(options.gap, options.rate)
     else fail cli.invalid(program, "--gap is too long to count at this --rate")
   if gap <= 1 {
@@ -110,6 +121,41 @@ fn print(lines: Str) {
 }
 
 fn main() -> u8 {
+  claim never uses files except [files.read]
+  claim never uses programs
+  claim decode.calls.size <= 1
+
+  // The trace is decoded as the options say.
+  claim before decode(input, setup, rate) {
+    any cli.read<Options>(_, _, _, _, _) returned options {
+      is_setup_for(options, setup)
+        and rate == options.rate
+        and if options.trace?.path() is some(path) { input.name == path.display() }
+    }
+  }
+
+  // The output is the trace's listing and nothing else, and the exit code says whether it has
+  // readings and no faults.
+  claim every trace: List<u8> {
+    every decode(input, setup, rate) returned _ {
+      if io.holds(input.name, trace) {
+        io.printed() == listing_of(bursts_in(trace, setup), rate)
+          and result == if is_clean(bursts_in(trace, setup)) { 0 } else { 1 }
+      }
+    }
+  }
+
+  // Output that's incomplete never passes for a whole listing.
+  claim if decode failed Unreadable(_) { result == 2 }
+  claim if decode failed io.Error(_) { result == 3 or result == 141 }
+  claim if io.reader_or_stdin failed _ { result == 2 }
+  claim if setup_for failed _ { result == 2 }
+
+  // Nothing else keeps a trace from being decoded.
+  claim after cli.read<Options>(_, _, _, _, _) returned _ {
+    decode called or setup_for failed _ or io.reader_or_stdin failed _
+  }
+
   options = cli.read<Options>(program) catch e { return cli.report(e) }
   setup = setup_for(options) catch e { return cli.report(e) }
   var input = io.reader_or_stdin(options.trace?.path()) catch e {
