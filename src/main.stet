@@ -1,4 +1,7 @@
 // halfdecode --rate HZ [--clock N] [--data N] [--gap TIME] [TRACE]
+// No trace or option can crash it. This covers the modules that it imports too.
+must only panic explicitly
+
 import cli
 import io
 import system
