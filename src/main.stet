@@ -78,6 +78,10 @@ fn decode(edit input: io.Reader, setup: Setup, rate: Rate) -> Tally {
     }
   }
 
+  // It gives up only when a read or a write does.
+  claim if fails Unreadable(_) { io.Reader.fill failed _ }
+  claim if fails io.Error(_) { io.write_stdout failed _ }
+
   var scanner = Scanner.new(setup), tally = Tally {}
   loop {
     invariant input.name == old input.name and input.end == system.no_limit
