@@ -49,13 +49,13 @@ pub spec fn mode_column(content: Decoded) -> [u8] {
   }
 }
 
-pub spec fn bits_column(content: Decoded) -> [u8] {
+spec fn bits_column(content: Decoded) -> [u8] {
   :word(word) = content else return "-     "
   "0x" + hex_digits(word.bits / 256) + hex_digits(word.bits % 256)
 }
 
 // A NaN has a dash and no number, and so does a broken frame.
-pub spec fn value_column(content: Decoded) -> [u8] {
+spec fn value_column(content: Decoded) -> [u8] {
   if content is :word(word) and not has_nan_pattern(word.bits) {
     "{F16.from_bits(word.bits)}".pad_start(15)
   } else {

@@ -1,14 +1,12 @@
 // The output, which has a line for each frame: its time, mode, raw bits, value and fault.
 import codec
-import half { F16 }
 import ./frame { Broken, Frame, Word, edges_per_frame }
 import ./listing {
-  faults_in, is_number, listing_of, bits_column, fault_column, hex_digits, line_text, mode_column,
-  value_column,
+  fault_column, faults_in, hex_digits, is_number, line_text, listing_of, mode_column,
 }
 import ./reading { Reading }
 import ./timing { Rate }
-import ./waveform { ClockEdge, content_of, decoding_gives_the_content, records_all }
+import ./waveform { ClockEdge, decoding_gives_the_content, records_all }
 
 pub type Verdict = ok | fault
 
@@ -23,10 +21,7 @@ pub fn Tally.lines_for(edit self, frames: [Frame], rate: Rate) -> Text {
   claim @frames == old @frames + frames.size and @faults == old @faults + faults_among(frames)
 
   var lines = ""
-  for n, frame in frames {
-    invariant lines == lines_of(frames[..n], rate)
-    invariant @frames == old @frames + n and @faults == old @faults + faults_among(frames[..n])
-
+  for frame in frames {
     @frames += 1
     if add_line(edit lines, frame, rate) is :fault { @faults += 1 }
   }
@@ -42,28 +37,20 @@ pub fn add_line(edit out: Text, frame: Frame, rate: Rate) -> Verdict {
   claim (result is :ok) == (frame.decode() is :word(word) and Reading.of(word.bits) is :value(_))
 
   out.add(timing.seconds_at(frame.start, rate))
-  spec content = frame.decode()
-  proof if content is :word(word) { name_fills_the_column(word) }
-  prove "-".pad_end(7) == "-      "
-  prove "-".pad_start(15) == "              -"
+  proof if frame.decode() is :word(word) { name_fills_the_column(word) }
   match frame.decode() {
     :word(word) => match Reading.of(word.bits) {
       :value(value) => {
         add_columns(edit out, word.mode.name, word_in_hex(word.bits), "{value}", "ok")
-        prove value == F16.from_bits(word.bits)
-        prove "{value}".pad_start(15) == value_column(content)
-        prove out == old out + line_text(frame.start, frame.edge_count, content, rate)
         :ok
       }
       :sensor_fault => {
         add_columns(edit out, word.mode.name, word_in_hex(word.bits), "-", "sensor fault: NaN")
-        prove out == old out + line_text(frame.start, frame.edge_count, content, rate)
         :fault
       }
     }
     :broken(reason) => {
       add_columns(edit out, "-", "-     ", "-", "broken: {explain(reason, frame.edge_count)}")
-      prove out == old out + line_text(frame.start, frame.edge_count, content, rate)
       :fault
     }
   }
@@ -120,6 +107,5 @@ pub proof fn frames_give_the_listing(frames: [Frame], bursts: [[ClockEdge]], rat
     spec n = frames.size - 1
     frames_give_the_listing(frames[..n], bursts[..n], rate)
     decoding_gives_the_content(frames[n], bursts[n])
-    prove frames == frames[..n] + [frames[n]] and bursts == bursts[..n] + [bursts[n]]
   }
 }

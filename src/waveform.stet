@@ -52,12 +52,7 @@ pub proof fn ended_bursts_stay(trace: [u8], size: Int, setup: Setup) {
   claim ended_bursts_in(trace[..size], setup).is_prefix_of(ended_bursts_in(trace, setup))
   claim ended_bursts_in(trace[..size], setup).is_prefix_of(bursts_in(trace, setup))
 
-  if size < trace.size {
-    spec earlier = trace[..trace.size - 1]
-    ended_bursts_stay(earlier, size, setup)
-    prove earlier[..size] == trace[..size]
-    prove ended_bursts_in(earlier, setup).is_prefix_of(ended_bursts_in(trace, setup))
-  }
+  if size < trace.size { ended_bursts_stay(trace[..trace.size - 1], size, setup) }
 }
 
 // Whether each burst has exactly one frame, in order.
@@ -140,11 +135,7 @@ proof fn bits_spell(number: u16, levels: [Bool]) {
 
   claim number_from(levels) == number
 
-  if levels.size > 0 {
-    prove every k in 0..16 { has_bit(number / 2, k) == has_bit(number, k + 1) } by bits
-    prove has_bit(number, 0) == levels[levels.size - 1]
-    bits_spell(number / 2, levels[..levels.size - 1])
-  }
+  if levels.size > 0 { bits_spell(number / 2, levels[..levels.size - 1]) }
 }
 
 // Edges alternate, so those in one direction are every other one.
