@@ -1,5 +1,6 @@
 // halfdecode --rate HZ [--clock N] [--data N] [--gap TIME] [TRACE]
-// No trace or option can crash it. This covers the modules that it imports too.
+
+// No index or arithmetic can fail, here or in the modules that this imports.
 must only panic explicitly
 
 import cli
@@ -158,7 +159,8 @@ fn main() -> u8 {
   claim if io.reader_or_stdin failed _ { result == 2 }
   claim if setup_for failed _ { result == 2 }
 
-  // Nothing else keeps a trace from being decoded.
+  // Nothing else keeps a trace from being decoded, once the options are accepted.
+  claim cli.read<Options>(_, _, _, _, _) called
   claim after cli.read<Options>(_, _, _, _, _) returned _ {
     decode called or setup_for failed _ or io.reader_or_stdin failed _
   }
