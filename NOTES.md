@@ -20,6 +20,8 @@ SPEC.md doesn't give the sensor's protocol or the trace's format, so these were 
 3. A NaN is reported as a sensor fault, and never as a number.
 4. The fast decoder gives the same words as a plain scan of every sample.
 5. No frame is lost or reported twice, and a broken frame doesn't spoil the next one.
+6. Output that's incomplete never comes with exit code 0 or 1. After a failed read, each line is
+   one that the whole trace would have given.
 
 ## Other rules that a user would notice
 - An edge is at the first sample that shows the clock's new level, and the data is read from that

@@ -28,7 +28,8 @@ The gap has to be longer than half a clock period, and no longer than the rest b
 it's too short, frames have too few edges, and if it's too long, they have too many.
 
 The exit code is 0 if every frame is ok, 1 if any has a fault or there are none, 2 for a wrong option
-or a trace that can't be read, and 3 if the output can't be written.
+or a trace that can't be read, and 3 if the output can't be written. It's 141 if the output's reader
+goes away, as after `| head`. If a read fails partway, the frames that had ended keep their lines.
 
 ## A frame
 
@@ -47,24 +48,51 @@ frame that both loses a clock pulse and gains one.
 
 ## What's proved
 
-- Each burst of clock edges between two rests gives exactly one frame, in order, however the trace
-  is cut into pieces.
-- A frame gives a word exactly when it has 48 edges and a known mode. With fewer or more edges, it's
-  classed as broken.
-- A word's bits are the data levels at the edges that its mode dictates, in order.
-- A word is classed as a sensor fault exactly when its bits are a NaN, and then has no value.
-- The fast scan, which takes 64 samples at a time and jumps between their edges, gives the same
-  frames as the plain scan of every sample, and so the same words.
+If the trace is read to its end and the output can be written:
 
-src/waveform.stet defines those terms, apart from NaN, which is in src/reading.stet.
+- The output is one line for each burst of clock edges between two rests, in order, and nothing
+  else, however the reads cut up the trace. The channels, rate and gap are those in the options.
+- A frame gives a word exactly when it has 48 edges and a known mode. The raw bits on its line are
+  the data levels at the edges that its mode dictates, in order.
+- Any other frame's line says why it's broken, and has no mode, bits or value.
+- A word's line says `sensor fault: NaN` exactly when its bits are a NaN, and then has no value. Every
+  other word's line ends in `ok`, and its value is the half-precision number with those bits.
+- A line's time is that of its frame's first edge, rounded down to the nanosecond.
+- The exit code is 0 if there's a frame and every frame is ok, and otherwise 1.
+
+If a read fails partway, decoding prints just the lines of the frames that a rest had ended. They're
+the first lines that the whole trace would have given, and the exit code is 2. If a write fails, the
+exit code is 3 or 141.
+
+The fast scan, which takes 64 samples at a time and jumps between their edges, gives the same frames
+as the plain scan of every sample, and so the same words.
+
+No index in the tool's own code is out of range, and no arithmetic overflows, apart from the counts
+that are checked at run time.
+
+### Where the proofs stop
+
+- They start from the parsed options and the bytes that the reads return, and end at the bytes that
+  are handed to standard output. They trust Stet's library, and assume that memory doesn't run out
+  and that the file isn't changed while it's read.
+- They show which number is printed as a value, but not its digits, which Stet's library writes.
+- They're about the protocol as src/waveform.stet defines it, and the lines as src/listing.stet
+  does. NaN is defined in src/reading.stet, and time in src/timing.stet. No proof can say that a
+  real sensor works that way, so see the open questions in NOTES.md.
 
 ## What's only tested
 
-Reading the options and the trace, turning sample counts into times, the text of each line (including
-the printed value), and the exit codes. The tests compare the whole command with a model on noisy
-traces, and run all 65,536 words in each mode through the built program.
+- A value's digits. The text of all 65,536 words is compared with a model that works in whole numbers.
+- Parsing the command line, its defaults, and reading standard input when no file is named.
+- The messages on standard error, and which of 3 and 141 a failed write gives.
 
-At run time it checks that a trace has no more than 2^56 samples.
+The tests also compare the whole command with a model on noisy traces, and fail a read after every
+sample of a short trace and at each call to the disk. They run the built program on every word in
+each mode, on a 4 GiB trace, and on a file that shrinks while it's read.
+
+## What's checked at run time
+
+A trace has no more than 2^56 samples, and the counts of edges, frames and faults don't overflow.
 
 ## Speed
 
