@@ -244,6 +244,28 @@ test "the lines are the same wherever a read ends" {
   }
 }
 
+test "on a live pipe, a frame has its line as soon as a rest ends it" with scenarios {
+  with_tool(() => {
+    process = start_command("--rate 1000000")
+    var sent = 0
+    for n, last_edge in [95, 299, 495] {
+      // The next sample could still be one of this frame's edges.
+      process.type_bytes(three_frames[sent..last_edge + 99])
+      expect process.wait_for_exit(1s) is none
+      expect process.stdout() == three_lines[..n].join("")
+
+      sent = last_edge + 100
+      process.type_bytes(three_frames[sent - 1..sent])
+      expect process.wait_for_exit(1s) is none
+      expect process.stdout() == three_lines[..n + 1].join("")
+    }
+
+    process.signal(:int)
+    expect process.wait_for_exit(1s) == 130
+    expect process.stdout() == three_lines.join("")
+  })
+}
+
 test "after a failed read, just the frames that a rest had ended have lines" {
   for cut in 0..=three_frames.size {
     ended = [95, 299, 495].count(last_edge => cut - last_edge >= 100)
