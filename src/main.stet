@@ -59,6 +59,7 @@ fn setup_for(options: Options) -> Setup {
 // Prints each piece's frames before it reads the next, so a long trace takes little memory.
 fn decode(edit input: io.Reader, setup: Setup, rate: Rate) -> Tally {
   proved require input.position() == 0 and input.end == system.no_limit
+  proved require input.buffered().is_empty()
   claim never uses files except [files.read]
   claim never uses programs
 
@@ -68,6 +69,17 @@ fn decode(edit input: io.Reader, setup: Setup, rate: Rate) -> Tally {
       io.printed() == listing_of(bursts_in(trace, setup), rate)
         and result.frames == bursts_in(trace, setup).size
         and result.faults == faults_in(bursts_in(trace, setup))
+    }
+  }
+
+  // No line waits for more input, which may never come. Each read asks for as little as it can, and
+  // by then every burst that has ended has its line.
+  claim before io.Reader.fill(reader, wanted) {
+    wanted == 1 and reader.buffered().is_empty() and every trace: List<u8> {
+      if io.holds(reader.name, trace) {
+        reader.position() <= trace.size
+          and io.printed() == listing_of(ended_bursts_in(trace[..reader.position()], setup), rate)
+      }
     }
   }
 
@@ -86,6 +98,7 @@ fn decode(edit input: io.Reader, setup: Setup, rate: Rate) -> Tally {
   var scanner = Scanner.new(setup), tally = Tally {}
   loop {
     invariant input.name == old input.name and input.end == system.no_limit
+    invariant input.buffered().is_empty()
     invariant scanner.setup == setup and input.position() == scanner.seen.size
     invariant every trace: List<u8> {
       if io.holds(input.name, trace) { scanner.seen.is_prefix_of(trace) }
