@@ -31,6 +31,8 @@ SPEC.md doesn't give the sensor's protocol or the trace's format, so these were 
   down to the nanosecond.
 - The start and the end of a trace count as rests. A frame that they cut short is broken, and one
   that has its 48 edges is whole.
+- A frame gets its line as soon as the samples that end its rest are read. On a live pipe, it doesn't
+  wait for the next frame.
 - A failed read doesn't count as a rest. The frames that a rest had ended get their lines, one that
   may have had more edges gets none, and the exit code is 2.
 - Glitches aren't filtered out. Even a lone edge is reported, as a frame with too few edges.

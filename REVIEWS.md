@@ -20,6 +20,7 @@ Tried on the built program:
    This should print all six lines. The clock has rested for 10,000 gaps since the last frame, and
    NOTES.md says that no frame is lost. It printed five, without the reading of 21.625. So a live
    capture is always a reading behind, and the last one before a sensor goes quiet is never shown.
+   This is now fixed.
 
 ### For the owner to decide
 SPEC.md allows each of these. The first four give a wrong reading that says `ok`, with exit code 0.

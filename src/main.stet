@@ -10,7 +10,7 @@ import ./listing { faults_in, is_clean, listing_of }
 import ./report { Tally, faults_among, frames_give_the_listing, lines_of }
 import ./scanner { Channel, Scanner, Setup, followed_by }
 import ./timing { Rate, is_rounded_up }
-import ./waveform { bursts_in, ended_bursts_in }
+import ./waveform { bursts_in, ended_bursts_in, records_all }
 
 const program = "halfdecode"
 
@@ -104,22 +104,15 @@ fn decode(edit input: io.Reader, setup: Setup, rate: Rate) -> Tally {
       if io.holds(input.name, trace) { scanner.seen.is_prefix_of(trace) }
     }
 
+    invariant records_all(scanner.returned, ended_bursts_in(scanner.seen, setup))
     invariant io.printed() == lines_of(scanner.returned, rate)
     invariant tally.frames == scanner.returned.size
     invariant tally.faults == faults_among(scanner.returned)
 
-    size = input.fill(1) catch cause {
-      // A frame that hasn't ended gets no line, since the rest of its edges may be unread.
-      ended = scanner.ended_frame()
-      if ended is some(frame) { print(tally.lines_for([frame], rate)) }
-      proof frames_give_the_listing(
-        followed_by(scanner.returned, ended),
-        ended_bursts_in(scanner.seen, setup),
-        rate,
-      )
-      fail Unreadable { cause }
-    }
+    proof frames_give_the_listing(scanner.returned, ended_bursts_in(scanner.seen, setup), rate)
 
+    // If this fails, a frame that hasn't ended gets no line, since some of its edges may be unread.
+    size = input.fill(1) catch cause { fail Unreadable { cause } }
     if size == 0 { break }
     print(tally.lines_for(scanner.scan(input.buffered()), rate))
     input.skip(input.buffered().size)

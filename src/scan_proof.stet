@@ -2,9 +2,14 @@
 part of scanner
 
 // Whether the complete frames, and then the current one, record each of a trace's bursts in turn.
+// If there's no current one, they've all ended.
 spec fn accounts_for(trace: [u8], setup: Setup, complete: [Frame], current: Frame?) -> Bool {
   bursts = bursts_in(trace, setup)
-  frame = current else return bursts.is_empty() and complete.is_empty()
+  frame = current else {
+    return records_all(complete, bursts)
+      and if complete.last() is some(last) { trace.size - last.end >= setup.gap }
+  }
+
   bursts.size == complete.size + 1
     and (every n in 0..complete.size { records(complete[n], bursts[n]) })
     and records(frame, bursts[complete.size])

@@ -23,7 +23,7 @@ pub type Scanner {
   pub readonly setup: Setup,
   position: Size = 0,  // How many samples have been scanned.
   previous: u8? = none,  // The last of them.
-  current: Frame? = none,  // The latest frame, which may still get more edges.
+  current: Frame? = none,  // The latest frame, if it may still get more edges.
   pub readonly seen: ProofOnly<List<u8>> = proof_only([]),  // The trace so far.
   // Every frame that a scan has returned.
   pub readonly returned: ProofOnly<List<Frame>> = proof_only([]),
@@ -39,13 +39,23 @@ pub fn Scanner.new(setup: Setup) -> Scanner {
   Scanner { setup }
 }
 
-// Scans the trace's next piece, and returns the frames that are now complete.
+// Scans the trace's next piece, and returns the frames that a rest has now ended.
 pub fn Scanner.scan(edit self, samples: [u8]) -> List<Frame> {
   claim @setup == old @setup
   claim @seen == old @seen + samples and @returned == old @returned + result
+  claim records_all(@returned, ended_bursts_in(@seen, @setup))
 
   if samples.size > max_samples - @position { panic("the trace has too many samples to count") }
-  @batched_scan(samples)
+  var complete = @batched_scan(samples)
+
+  // The scan completes a frame at the next one's first edge, which may be far off or never come.
+  if @current is some(frame) and @position - frame.end >= @setup.gap {
+    complete.push(frame)
+    @returned = proof_only(@returned + [frame])
+    @current = none
+  }
+
+  complete
 }
 
 // Looks at every sample. This defines what `batched_scan` has to do.
@@ -92,21 +102,12 @@ fn Scanner.plain_scan(edit self, samples: [u8]) -> List<Frame> {
   complete
 }
 
-// Returns the trace's last frame, which `scan` holds back. It's none if the clock never moved.
+// Returns the trace's last frame, if no rest has ended it, and so `scan` hasn't returned it.
 pub fn Scanner.last_frame(self) -> Frame? {
   claim accounts_for(@seen, @setup, @returned, result)
   claim records_all(followed_by(@returned, result), bursts_in(@seen, @setup))
 
   @current
-}
-
-// Returns the frame that `scan` holds back, if the clock has rested so long that no later sample
-// could add to it.
-pub fn Scanner.ended_frame(self) -> Frame? {
-  claim records_all(followed_by(@returned, result), ended_bursts_in(@seen, @setup))
-
-  frame = try @current
-  if @position - frame.end >= @setup.gap { frame } else { none }
 }
 
 pub spec fn followed_by(frames: [Frame], last: Frame?) -> [Frame] {
