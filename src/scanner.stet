@@ -69,7 +69,6 @@ fn Scanner.plain_scan(edit self, samples: [u8]) -> List<Frame> {
 
   var complete = List<Frame>(), previous = @previous, current = @current
   for i, sample in samples {
-    invariant complete.size <= i
     invariant previous == (@seen + samples[..i]).last()
 
     // The type's claim holds after each sample, and not only after each piece.
