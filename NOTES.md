@@ -13,6 +13,8 @@ SPEC.md doesn't give the sensor's protocol or the trace's format, so these were 
 4. **What does the analyzer export?** Raw binary, with a byte for each sample and a bit for each
    channel. It has no times in it, so `--rate` is required. CSV and VCD aren't read.
 
+REVIEWS.md has eight more for the owner to decide. Four are ways for a wrong reading to say `ok`.
+
 ## Rules that must always hold
 1. The bits of a word are exactly the data levels at the edges that its frame's mode dictates, most
    significant first.

@@ -15,17 +15,18 @@ It prints a line for each frame, with its time in seconds, clock mode, raw bits,
     0.002200000  shifted  0x4d68           21.625  ok
 
 Export the trace as raw binary, with a byte for each sample, in which bit N is channel N. Name the
-file, or pipe it in. It's read a piece at a time, so it needn't fit in memory.
+file, or pipe it in. It's read a piece at a time, so it needn't fit in memory. A file that
+grows meanwhile is read only as far as it had got at the start, so pipe in a live capture.
 
 | Option | Meaning | Default |
 |-|-|-|
 | `--rate HZ` | Samples per second | Required |
 | `--clock N` | The clock's channel, from 0 to 7 | 0 |
 | `--data N` | The data's channel, from 0 to 7 | 1 |
-| `--gap TIME` | How long the clock has to rest to end a frame, such as `20us` or `2ms` | `100us` |
+| `--gap TIME` | How long the clock has to rest to end a frame, in whole microseconds, such as `20us` or `2ms` | `100us` |
 
-The gap has to be longer than half a clock period, and no longer than the rest between frames. If
-it's too short, frames have too few edges, and if it's too long, they have too many.
+The gap has to be longer than half a clock period and shorter than the rest between frames, each by
+at least a sample. If it's too short, frames have too few edges, and if it's too long, too many.
 
 The exit code is 0 if every frame is ok, 1 if any has a fault or there are none, 2 for a wrong option
 or a trace that can't be read, and 3 if the output can't be written. It's 141 if the output's reader
@@ -43,15 +44,20 @@ first. The status byte is sampled on rising edges, and its lowest two bits say h
 | 10 | shifted | Falling edge | Rising edge |
 | 11 | Unknown, so the frame is broken | | |
 
-There's no checksum, so noise on the data line can give a wrong reading that says `ok`. So can a
-frame that both loses a clock pulse and gains one.
+There's no checksum, so a wrong reading can still say `ok`. That can happen if:
+
+- The data line is noisy, or moves to its next bit in the same sample as the clock's edge.
+- `--data` names the wrong channel, or its probe is loose. A line that stays low reads as 0.
+- A damaged frame has 48 edges by chance, as when it loses a clock pulse and gains one, or has an
+  extra pulse and is cut short by the start or the end of the trace.
 
 ## What's proved
 
-If the trace is read to its end and the output can be written:
+Here a frame is any run of clock edges between two rests, and the trace's start and end count as
+rests. If the trace is read to its end and the output can be written:
 
-- The output is one line for each burst of clock edges between two rests, in order, and nothing
-  else, however the reads cut up the trace. The channels, rate and gap are those in the options.
+- The output is one line for each frame, in order, and nothing else, however the trace arrives. The
+  channels, rate and gap are those in the options, with the gap rounded up to whole samples.
 - A frame gives a word exactly when it has 48 edges and a known mode. The raw bits on its line are
   the data levels at the edges that its mode dictates, in order.
 - Any other frame's line says why it's broken, and has no mode, bits or value.
@@ -60,9 +66,9 @@ If the trace is read to its end and the output can be written:
 - A line's time is that of its frame's first edge, rounded down to the nanosecond.
 - The exit code is 0 if there's a frame and every frame is ok, and otherwise 1.
 
-If a read fails partway, decoding prints just the lines of the frames that a rest had ended. They're
-the first lines that the whole trace would have given, and the exit code is 2. If a write fails, the
-exit code is 3 or 141.
+Whenever the tool waits for more of the trace, it has printed the line of every frame that a rest has
+ended, and no others. They're the first lines that the whole trace would give. If that read fails,
+the exit code is 2. If a line can't be written, it's 3 or 141.
 
 The fast scan, which takes 64 samples at a time and jumps between their edges, gives the same frames
 as the plain scan of every sample, and so the same words.
@@ -72,9 +78,10 @@ that are checked at run time.
 
 ### Where the proofs stop
 
-- They start from the parsed options and the bytes that the reads return, and end at the bytes that
-  are handed to standard output. They trust Stet's library, and assume that memory doesn't run out
-  and that the file isn't changed while it's read.
+- They start from the parsed options and the bytes that are read, and end at the bytes that are
+  handed to standard output. They trust Stet's library, and assume that memory doesn't run out.
+- They assume that the file isn't changed while it's read. One that shrinks gives exit code 2, but
+  one that's overwritten can give a mix of old and new readings, with no warning.
 - They show which number is printed as a value, but not its digits, which Stet's library writes.
 - They're about the protocol as src/waveform.stet defines it, and the lines as src/listing.stet
   does. NaN is defined in src/reading.stet, and time in src/timing.stet. No proof can say that a
@@ -84,11 +91,12 @@ that are checked at run time.
 
 - A value's digits. The text of all 65,536 words is compared with a model that works in whole numbers.
 - Parsing the command line, its defaults, and reading standard input when no file is named.
+- That no more lines are printed once a failed read has been reported.
 - The messages on standard error, and which of 3 and 141 a failed write gives.
 
-The tests also compare the whole command with a model on noisy traces, and fail a read after every
-sample of a short trace and at each call to the disk. They run the built program on every word in
-each mode, on a 4 GiB trace, and on a file that shrinks while it's read.
+The tests also compare the whole command with a model on noisy traces, interrupt a live pipe, and
+fail a read after every sample of a short trace and at each call to the disk. They run the built
+program on every word in each mode, on a 4 GiB trace, and on a file that shrinks while it's read.
 
 ## What's checked at run time
 
