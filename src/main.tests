@@ -87,6 +87,74 @@ test "a trace with no frames isn't a success" with scenarios {
   })
 }
 
+// In these traces, a digit is a sample, and its lowest four bits are channels 0 to 3. Channel 4 is
+// always high.
+const at_rest = "0000000000"
+const zero_frame = "10".repeat(24)
+const warm_frame = "121212121212121212301212303012301230301212121212"
+
+const three_readings = at_rest
+  + warm_frame
+  + at_rest
+  + "121212121212123030121230303012121212123012303012"
+  + at_rest
+  + "121212121212301212301212301212301212301212121212"
+  + at_rest
+
+fn run_on_digits(trace: Str, options: Str = "") -> CommandResult {
+  run_command("--rate 1000000 --gap 5us {options}", input: trace)
+}
+
+fn zero_line(time: Str) -> Text { "{time}  rising   0x0000                0  ok\n" }
+
+fn dead_data_message(channel: Int) -> Text {
+  "halfdecode: the data, on channel {channel}, never changes\n"
+}
+
+test "a data line that never changes isn't a success, and its frames keep their lines"
+    with scenarios {
+  with_tool(() => {
+    expect run_on_digits(three_readings, "--data 2") == CommandResult {
+      exit_code: 1,
+      stdout: zero_line("0.000010000") + zero_line("0.000068000") + zero_line("0.000126000"),
+      stderr: dead_data_message(2),
+    }
+
+    expect run_on_digits(at_rest + warm_frame + at_rest, "--data 4") == CommandResult {
+      exit_code: 1,
+      stdout: "0.000010000  -        -                     -  broken: unknown clock mode (status 0xff)\n",
+      stderr: dead_data_message(4),
+    }
+
+    // Other channels don't count.
+    expect run_on_digits("0404040404" + zero_frame + "8080808080") == CommandResult {
+      exit_code: 1,
+      stdout: zero_line("0.000010000"),
+      stderr: dead_data_message(1),
+    }
+  })
+}
+
+test "a reading of 0 is good if the data changes in a rest, or at either end" with scenarios {
+  with_tool(() => {
+    expect run_on_digits("2222222222" + zero_frame + "2222222222")
+      == CommandResult { stdout: zero_line("0.000010000") }
+    expect run_on_digits(at_rest + zero_frame + "0".repeat(150) + "2")
+      == CommandResult { stdout: zero_line("0.000010000") }
+    expect run_on_digits("2" + "0".repeat(149) + zero_frame + at_rest)
+      == CommandResult { stdout: zero_line("0.000150000") }
+  })
+}
+
+test "a trace with no frames is told only of its clock" with scenarios {
+  with_tool(() => {
+    expect run_on_digits(at_rest) == CommandResult {
+      exit_code: 1,
+      stderr: "halfdecode: no frames: the clock, on channel 0, never changes\n",
+    }
+  })
+}
+
 table Mistake     | arguments: Str                        | message: Str {
   no_rate         | ""                                    | "--rate"
   zero_rate       | "--rate 0"                            | "must be at least 1"
@@ -113,6 +181,7 @@ test "a reader that goes away ends the tool with 141" with scenarios {
     process = start_command("--rate 1000000 in")
     process.close_output()
     expect process.wait_for_exit(1m) == 141
+    expect process.stderr() == ""
   })
 }
 
@@ -274,6 +343,14 @@ test "after a failed read, just the frames that a rest had ended have lines" {
       stdout: three_lines[..ended].join(""),
       stderr: `halfdecode: "standard input": access is denied`,
     }
+  }
+}
+
+test "a failed read isn't blamed on the data line, which might have changed later" {
+  expect run_on(Pipe { pieces: [pulses(0)], is_broken: true }) == CommandResult {
+    exit_code: 2,
+    stdout: zero_line("0.000001000"),
+    stderr: `halfdecode: "standard input": access is denied`,
   }
 }
 
