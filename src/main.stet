@@ -10,7 +10,7 @@ import ./listing { faults_in, is_clean, listing_of }
 import ./report { Tally, faults_among, frames_give_the_listing, lines_of }
 import ./scanner { Channel, Scanner, Setup, followed_by }
 import ./timing { Rate, is_rounded_up }
-import ./waveform { bursts_in, ended_bursts_in, records_all }
+import ./waveform { bursts_in, data_changes_in, ended_bursts_in, records_all }
 
 const program = "halfdecode"
 
@@ -149,12 +149,13 @@ fn main() -> u8 {
   }
 
   // The output is the trace's listing and nothing else, and the exit code says whether it has
-  // readings and no faults.
+  // readings and no faults, from a data line on which the sensor was heard.
   claim every trace: List<u8> {
     every decode(input, setup, rate) returned _ {
       if io.holds(input.name, trace) {
+        is_success = is_clean(bursts_in(trace, setup)) and data_changes_in(trace, setup)
         io.printed() == listing_of(bursts_in(trace, setup), rate)
-          and result == if is_clean(bursts_in(trace, setup)) { 0 } else { 1 }
+          and result == if is_success { 0 } else { 1 }
       }
     }
   }

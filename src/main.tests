@@ -253,7 +253,8 @@ test "the output matches a model, on noisy traces" (bursts: [Burst], seed: u64) 
     outcome = run_command(arguments, input: samples)
     expect outcome.stdout.lines().map(line => line.words().list().join(" ")) == expected
     is_clean = not expected.is_empty() and expected.all(line => line.ends_with(" ok"))
-    expect outcome.exit_code == if is_clean { 0 } else { 1 }
+    data_levels = Set.of(samples.map(sample => (sample >> data_channel) & 1))
+    expect outcome.exit_code == if is_clean and data_levels.size == 2 { 0 } else { 1 }
   })
 }
 
@@ -310,6 +311,16 @@ test "the lines are the same wherever a read ends" {
   for cut in 0..=three_frames.size {
     expect run_on(Pipe { pieces: [three_frames[..cut], three_frames[cut..]] })
       == CommandResult { exit_code: 1, stdout: three_lines.join("") }
+  }
+}
+
+test "a change of the data in any one sample is seen, wherever a read ends" {
+  for at in 0..pulses(0).size {
+    var samples = pulses(0)
+    samples[at] |= 2
+    for cut in [0, at, at + 1] {
+      expect run_on(Pipe { pieces: [samples[..cut], samples[cut..]] }).stderr == ""
+    }
   }
 }
 

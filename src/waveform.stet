@@ -18,6 +18,12 @@ pub spec fn last_edge(trace: [u8], setup: Setup) -> ClockEdge? {
   }
 }
 
+// Whether the data is high in some sample of a trace, and low in another.
+pub spec fn data_changes_in(trace: [u8], setup: Setup) -> Bool {
+  (any sample in trace { has_bit(sample, setup.data) })
+    and (any sample in trace { not has_bit(sample, setup.data) })
+}
+
 // All of a trace's clock edges, in order, split wherever the clock rests for the gap.
 pub spec fn bursts_in(trace: [u8], setup: Setup) -> [[ClockEdge]] {
   if trace.is_empty() { return [] }
