@@ -24,6 +24,8 @@ REVIEWS.md has eight more for the owner to decide. Four are ways for a wrong rea
 5. No frame is lost or reported twice, and a broken frame doesn't spoil the next one.
 6. Output that's incomplete never comes with exit code 0 or 1. After a failed read, each line is
    one that the whole trace would have given.
+7. A trace's exit code is 0 exactly when it has a frame, every frame is ok, the data line changed
+   somewhere in it, and the whole listing was written.
 
 ## Other rules that a user would notice
 - An edge is at the first sample that shows the clock's new level, and the data is read from that
@@ -37,6 +39,9 @@ REVIEWS.md has eight more for the owner to decide. Four are ways for a wrong rea
   wait for the next frame.
 - A failed read doesn't count as a rest. The frames that a rest had ended get their lines, one that
   may have had more edges gets none, and the exit code is 2.
+- A data line that never changes is reported only if the trace was read to its end, has a frame, and
+  had its listing written. It's reported even if frames have faults. With no frames, the only message
+  is the one about the clock.
 - Glitches aren't filtered out. Even a lone edge is reported, as a frame with too few edges.
 - The status byte's upper six bits are ignored.
 - An infinity isn't a NaN, so it's printed as `Infinity` or `-Infinity`, with no fault.

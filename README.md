@@ -28,9 +28,24 @@ grows meanwhile is read only as far as it had got at the start, so pipe in a liv
 The gap has to be longer than half a clock period and shorter than the rest between frames, each by
 at least a sample. If it's too short, frames have too few edges, and if it's too long, too many.
 
-The exit code is 0 if every frame is ok, 1 if any has a fault or there are none, 2 for a wrong option
-or a trace that can't be read, and 3 if the output can't be written. It's 141 if the output's reader
-goes away, as after `| head`. If a read fails partway, the frames that had ended keep their lines.
+The exit code is 0 if there's a frame, every frame is ok and the data line changes somewhere in the
+trace, and otherwise 1. It's 2 for a wrong option or a trace that can't be read, 3 if the output
+can't be written, and 141 if the output's reader goes away, as after `| head`. If a read fails
+partway, the frames that had ended keep their lines.
+
+## A dead data line
+
+If `--data` names the wrong channel, or its probe is loose, the data may have the same level in every
+sample, low or high. The frames still get their lines, and a line that stays low reads as 0. But at
+the end of the trace the exit code is 1, and standard error gets:
+
+    halfdecode: the data, on channel 2, never changes
+
+One change anywhere avoids this, even during a rest. So the check has limits:
+
+- A sensor that really sends only zeros, and never raises its data line, is reported too.
+- A probe that comes loose partway isn't reported, and nor is a wrong channel that has a signal or
+  noise on it.
 
 ## A frame
 
@@ -47,7 +62,7 @@ first. The status byte is sampled on rising edges, and its lowest two bits say h
 There's no checksum, so a wrong reading can still say `ok`. That can happen if:
 
 - The data line is noisy, or moves to its next bit in the same sample as the clock's edge.
-- `--data` names the wrong channel, or its probe is loose. A line that stays low reads as 0.
+- `--data` names the wrong channel, or its probe is loose. Only a line that never changes is reported.
 - A damaged frame has 48 edges by chance, as when it loses a clock pulse and gains one, or has an
   extra pulse and is cut short by the start or the end of the trace.
 
@@ -64,7 +79,8 @@ rests. If the trace is read to its end and the output can be written:
 - A word's line says `sensor fault: NaN` exactly when its bits are a NaN, and then has no value. Every
   other word's line ends in `ok`, and its value is the half-precision number with those bits.
 - A line's time is that of its frame's first edge, rounded down to the nanosecond.
-- The exit code is 0 if there's a frame and every frame is ok, and otherwise 1.
+- The exit code is 0 if there's a frame, every frame is ok, and the data is high in one sample and
+  low in another. Otherwise it's 1.
 
 Whenever the tool waits for more of the trace, it has printed the line of every frame that a rest has
 ended, and no others. They're the first lines that the whole trace would give. If that read fails,

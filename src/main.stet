@@ -6,6 +6,7 @@ must only panic explicitly
 import cli
 import io
 import system
+import ./levels { Levels }
 import ./listing { faults_in, is_clean, listing_of }
 import ./report { Tally, faults_among, frames_give_the_listing, lines_of }
 import ./scanner { Channel, Scanner, Setup, followed_by }
@@ -35,6 +36,9 @@ Options is cli.Cli {
 
 type Unreadable { cause: io.Error }
 
+// What's known of a trace that was read to its end.
+data Summary { tally: Tally, has_data_changed: Bool }
+
 spec fn is_setup_for(options: Options, setup: Setup) -> Bool {
   setup.clock == options.clock
     and setup.data == options.data
@@ -57,7 +61,7 @@ fn setup_for(options: Options) -> Setup {
 }
 
 // Prints each piece's frames before it reads the next, so a long trace takes little memory.
-fn decode(edit input: io.Reader, setup: Setup, rate: Rate) -> Tally {
+fn decode(edit input: io.Reader, setup: Setup, rate: Rate) -> Summary {
   proved require input.position() == 0 and input.end == system.no_limit
   proved require input.buffered().is_empty()
   claim never uses files except [files.read]
@@ -67,8 +71,9 @@ fn decode(edit input: io.Reader, setup: Setup, rate: Rate) -> Tally {
   claim every trace: List<u8> {
     if succeeds and io.holds(old input.name, trace) {
       io.printed() == listing_of(bursts_in(trace, setup), rate)
-        and result.frames == bursts_in(trace, setup).size
-        and result.faults == faults_in(bursts_in(trace, setup))
+        and result.tally.frames == bursts_in(trace, setup).size
+        and result.tally.faults == faults_in(bursts_in(trace, setup))
+        and result.has_data_changed == data_changes_in(trace, setup)
     }
   }
 
@@ -95,7 +100,7 @@ fn decode(edit input: io.Reader, setup: Setup, rate: Rate) -> Tally {
   claim if fails Unreadable(_) { io.Reader.fill failed _ }
   claim if fails io.Error(_) { io.write_stdout failed _ }
 
-  var scanner = Scanner.new(setup), tally = Tally {}
+  var scanner = Scanner.new(setup), tally = Tally {}, data_levels = Levels {}
   loop {
     invariant input.name == old input.name and input.end == system.no_limit
     invariant input.buffered().is_empty()
@@ -108,6 +113,10 @@ fn decode(edit input: io.Reader, setup: Setup, rate: Rate) -> Tally {
     invariant io.printed() == lines_of(scanner.returned, rate)
     invariant tally.frames == scanner.returned.size
     invariant tally.faults == faults_among(scanner.returned)
+    invariant data_levels.has_been_low
+      == any sample in scanner.seen { not has_bit(sample, setup.data) }
+    invariant data_levels.has_been_high
+      == any sample in scanner.seen { has_bit(sample, setup.data) }
 
     proof frames_give_the_listing(scanner.returned, ended_bursts_in(scanner.seen, setup), rate)
 
@@ -115,6 +124,7 @@ fn decode(edit input: io.Reader, setup: Setup, rate: Rate) -> Tally {
     size = input.fill(1) catch cause { fail Unreadable { cause } }
     if size == 0 { break }
     print(tally.lines_for(scanner.scan(input.buffered()), rate))
+    data_levels.add(input.buffered(), setup.data)
     input.skip(input.buffered().size)
   }
 
@@ -125,7 +135,7 @@ fn decode(edit input: io.Reader, setup: Setup, rate: Rate) -> Tally {
     bursts_in(scanner.seen, setup),
     rate,
   )
-  tally
+  Summary { tally, has_data_changed: data_levels.has_changed() }
 }
 
 // A proof can't follow a loop's output through `io.with_stdout`, and this needs no buffer, since
@@ -178,7 +188,7 @@ fn main() -> u8 {
     return io.report(2, "halfdecode: {e}")
   }
 
-  tally = decode(edit input, setup, options.rate) catch e {
+  summary = decode(edit input, setup, options.rate) catch e {
     return match e {
       Unreadable(unreadable) => io.report(2, "halfdecode: {unreadable.cause}")
       io.Error(cause) if cause.reason is :closed => 141  // As SIGPIPE would, after `| head`.
@@ -186,9 +196,13 @@ fn main() -> u8 {
     }
   }
 
-  if tally.frames == 0 {
+  if summary.tally.frames == 0 {
     return io.report(1, "halfdecode: no frames: the clock, on channel {setup.clock}, never changes")
   }
 
-  if tally.faults > 0 { 1 } else { 0 }
+  if not summary.has_data_changed {
+    return io.report(1, "halfdecode: the data, on channel {setup.data}, never changes")
+  }
+
+  if summary.tally.faults > 0 { 1 } else { 0 }
 }

@@ -33,6 +33,15 @@ diff expected out
 head -c 1300 "$sample" | expect_exit 0 "$PROGRAM" --rate 1000000
 head -n 3 expected | diff - out
 
+# The message about a dead data line comes after the frames' lines.
+head -c 1300 "$sample" | expect_exit 1 sh -c '"$0" --rate 1000000 --data 5 2>&1' "$PROGRAM"
+diff - out <<'END'
+0.000200000  rising   0x0000                0  ok
+0.000600000  rising   0x0000                0  ok
+0.001000000  rising   0x0000                0  ok
+halfdecode: the data, on channel 5, never changes
+END
+
 expect_exit 2 "$PROGRAM" --rate 1000000 missing
 expect_text err 'no such file or folder'
 
@@ -42,4 +51,8 @@ expect_text out usage
 if [ -w /dev/full ]; then
   expect_exit 3 sh -c '"$0" --rate 1000000 "$1" > /dev/full' "$PROGRAM" "$sample"
   expect_text err 'the output is incomplete'
+
+  # A failed write isn't blamed on a dead data line.
+  expect_exit 3 sh -c '"$0" --rate 1000000 --data 5 "$1" > /dev/full' "$PROGRAM" "$sample"
+  echo 'halfdecode: the output is incomplete: "standard output": the disk is full' | diff - err
 fi
