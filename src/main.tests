@@ -175,6 +175,22 @@ test "a wrong command line exits with 2, and says why" with scenarios {
   )
 }
 
+const gap_refusal = CommandResult {
+  exit_code: 2,
+  stderr: "halfdecode: --gap must be a whole number of microseconds, with a unit, such as 20us or 2ms"
+    + " (see --help)\n",
+}
+
+test "the refusal of a gap and the help both ask for whole microseconds" with scenarios {
+  with_tool(() => {
+    for gap in ["1.5us", "500ns", "0.0015ms", "20", "soon"] {
+      expect run_command("--rate 24000000 --gap {gap}", input: three_readings) == gap_refusal
+    }
+
+    expect run_command("--help").stdout.contains("a whole number of microseconds")
+  })
+}
+
 test "a reader that goes away ends the tool with 141" with scenarios {
   with_tool(() => {
     scenarios.write_file("in", pulses(0))
