@@ -191,6 +191,38 @@ test "the refusal of a gap and the help both ask for whole microseconds" with sc
   })
 }
 
+// One length of time, in each unit.
+fn spellings_of(nanoseconds: Int) -> List<Text> {
+  [
+    "{nanoseconds}ns",
+    "{nanoseconds / 1000}.{(nanoseconds % 1000).zero_pad(3)}us",
+    "{nanoseconds / 1_000_000}.{(nanoseconds % 1_000_000).zero_pad(6)}ms",
+    "0.{nanoseconds.zero_pad(9)}s",
+  ]
+}
+
+type Microseconds = Int where 1 <= it <= 2000
+type Fraction = Int where 1 <= it <= 999  // In nanoseconds.
+
+test "in any unit, a gap means what it says or is refused for its fraction" (
+  whole: Microseconds,
+  fraction: Fraction,
+) with scenarios {
+  // There are two samples in a microsecond. The second edge is a sample too soon to start a frame,
+  // and the third is just late enough.
+  trace = "0" + "1".repeat(2 * whole - 1) + "0".repeat(2 * whole) + "1"
+  with_tool(() => {
+    for gap in spellings_of(whole * 1000) {
+      lines = run_command("--rate 2000000 --gap {gap}", input: trace).stdout.lines()
+      expect lines.map(line => line.cut('(').1 else "") == ["2, not 48)", "1, not 48)"]
+    }
+
+    for gap in spellings_of(whole * 1000 - fraction) {
+      expect run_command("--rate 2000000 --gap {gap}", input: trace) == gap_refusal
+    }
+  })
+}
+
 test "a reader that goes away ends the tool with 141" with scenarios {
   with_tool(() => {
     scenarios.write_file("in", pulses(0))
