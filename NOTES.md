@@ -51,4 +51,5 @@ REVIEWS.md has eight more for the owner to decide. Four are ways for a wrong rea
 - The value's column is 15 wide. A few tiny negative values, such as `-0.0000010728836`, need 16, and
   push the fault one place to the right.
 - `--gap` is a whole number of microseconds, is rounded up to whole samples, and has to be longer
-  than one sample.
+  than one sample. Any spelling of such a length will do, as in `2000ns` or `1.5ms`. A fraction of a
+  microsecond gets the same refusal as text that can't be read as a time.

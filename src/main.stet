@@ -23,7 +23,7 @@ data Options {
   rate: Rate,              // samples per second
   clock: Channel = 0,      // the clock's channel, from 0 to 7
   data: Channel = 1,       // the data's channel, from 0 to 7
-  gap: Gap = 100us,        // how long the clock has to rest to end a frame
+  gap: Gap = 100us,        // the clock's rest that ends a frame, a whole number of microseconds
 } where clock != data, "--clock and --data must be different channels"
 
 Options is cli.Cli {
@@ -144,6 +144,18 @@ fn print(lines: Str) {
   if not lines.is_empty() { io.write_stdout(lines) }
 }
 
+// Says why the command line gave no options, and returns the exit code.
+fn explain(stop: cli.Error) -> u8 {
+  match stop.reason {
+    // The library would ask for a length of time, which 1.5us already is.
+    :bad_duration => {
+      rule: LogLine = "a whole number of microseconds, with a unit, such as 20us or 2ms"
+      cli.report(cli.invalid(program, "--gap must be {rule}"))
+    }
+    else => cli.report(stop)
+  }
+}
+
 fn main() -> u8 {
   claim never uses files except [files.read]
   claim never uses programs
@@ -182,7 +194,7 @@ fn main() -> u8 {
     decode called or setup_for failed _ or io.reader_or_stdin failed _
   }
 
-  options = cli.read<Options>(program) catch e { return cli.report(e) }
+  options = cli.read<Options>(program) catch e { return explain(e) }
   setup = setup_for(options) catch e { return cli.report(e) }
   var input = io.reader_or_stdin(options.trace?.path()) catch e {
     return io.report(2, "halfdecode: {e}")
