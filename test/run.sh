@@ -55,4 +55,11 @@ if [ -w /dev/full ]; then
   # A failed write isn't blamed on a dead data line.
   expect_exit 3 sh -c '"$0" --rate 1000000 --data 5 "$1" > /dev/full' "$PROGRAM" "$sample"
   echo 'halfdecode: the output is incomplete: "standard output": the disk is full' | diff - err
+
+  expect_exit 3 sh -c '"$0" --help > /dev/full' "$PROGRAM"
+  echo 'halfdecode: the output is incomplete: "standard output": the disk is full' | diff - err
 fi
+
+# Standard output is closed.
+expect_exit 3 sh -c '"$0" -h >&-' "$PROGRAM"
+expect_text err 'the output is incomplete'
