@@ -100,6 +100,9 @@ fn decode(edit input: io.Reader, setup: Setup, rate: Rate) -> Summary {
   claim if fails Unreadable(_) { io.Reader.fill failed _ }
   claim if fails io.Error(_) { io.write_stdout failed _ }
 
+  // It hides no failed write.
+  claim if io.write_stdout failed _ { fails io.Error(_) }
+
   var scanner = Scanner.new(setup), tally = Tally {}, data_levels = Levels {}
   loop {
     invariant input.name == old input.name and input.end == system.no_limit
@@ -187,6 +190,13 @@ fn main() -> u8 {
   claim if decode failed io.Error(_) { result == 3 or result == 141 }
   claim if io.reader_or_stdin failed _ { result == 2 }
   claim if setup_for failed _ { result == 2 }
+
+  // No failed write goes unreported, whatever was being printed. The library's own printing can't
+  // report one, so it's never left to print the help.
+  claim if io.write_stdout failed _ { result == 3 or result == 141 }
+  claim never uses Stdout except [io.write_stdout, cli.read, cli.report]
+  claim before cli.read<Options>(prints_help: prints_help) { not prints_help }
+  claim before cli.report(stop) { stop.reason is not :help }
 
   // Nothing else keeps a trace from being decoded, once the options are accepted.
   claim cli.read<Options>(_, _, _, _, _) called
