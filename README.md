@@ -31,7 +31,7 @@ at least a sample. If it's too short, frames have too few edges, and if it's too
 The exit code is 0 if there's a frame, every frame is ok and the data line changes somewhere in the
 trace, and otherwise 1. It's 2 for a wrong option or a trace that can't be read, 3 if the output
 can't be written, and 141 if the output's reader goes away, as after `| head`. If a read fails
-partway, the frames that had ended keep their lines.
+partway, the frames that had ended keep their lines. `--help` gives 0, or 3 or 141 in the same way.
 
 ## A dead data line
 
@@ -84,7 +84,7 @@ rests. If the trace is read to its end and the output can be written:
 
 Whenever the tool waits for more of the trace, it has printed the line of every frame that a rest has
 ended, and no others. They're the first lines that the whole trace would give. If that read fails,
-the exit code is 2. If a line can't be written, it's 3 or 141.
+the exit code is 2. If a line or the help can't be written, it's 3 or 141.
 
 The fast scan, which takes 64 samples at a time and jumps between their edges, gives the same frames
 as the plain scan of every sample, and so the same words.
@@ -106,9 +106,11 @@ that are checked at run time.
 ## What's only tested
 
 - A value's digits. The text of all 65,536 words is compared with a model that works in whole numbers.
-- Parsing the command line, its defaults, and reading standard input when no file is named.
+- Parsing the command line, its defaults, the help's text, and reading standard input when no file is
+  named.
 - That no more lines are printed once a failed read has been reported.
-- The messages on standard error, and which of 3 and 141 a failed write gives.
+- The messages on standard error, including that of a dead data line, and which of 3 and 141 a failed
+  write gives.
 
 The tests also compare the whole command with a model on noisy traces, interrupt a live pipe, and
 fail a read after every sample of a short trace and at each call to the disk. They run the built

@@ -147,9 +147,19 @@ fn print(lines: Str) {
   if not lines.is_empty() { io.write_stdout(lines) }
 }
 
-// Says why the command line gave no options, and returns the exit code.
+fn report_failed_write(cause: io.Error) -> u8 {
+  if cause.reason is :closed { return 141 }  // As SIGPIPE would, after `| head`.
+  io.report(3, "halfdecode: the output is incomplete: {cause}")
+}
+
+// Prints the help, or says what's wrong with the command line, and returns the exit code.
 fn explain(stop: cli.Error) -> u8 {
   match stop.reason {
+    :help => {
+      help = stop.help.map(line => line.unquoted() + "\n").join("")
+      print(help) catch cause { return report_failed_write(cause) }
+      0
+    }
     // The library would ask for a length of time, which 1.5us already is.
     :bad_duration => {
       rule: LogLine = "a whole number of microseconds, with a unit, such as 20us or 2ms"
@@ -204,7 +214,7 @@ fn main() -> u8 {
     decode called or setup_for failed _ or io.reader_or_stdin failed _
   }
 
-  options = cli.read<Options>(program) catch e { return explain(e) }
+  options = cli.read<Options>(program, prints_help: false) catch e { return explain(e) }
   setup = setup_for(options) catch e { return cli.report(e) }
   var input = io.reader_or_stdin(options.trace?.path()) catch e {
     return io.report(2, "halfdecode: {e}")
@@ -213,8 +223,7 @@ fn main() -> u8 {
   summary = decode(edit input, setup, options.rate) catch e {
     return match e {
       Unreadable(unreadable) => io.report(2, "halfdecode: {unreadable.cause}")
-      io.Error(cause) if cause.reason is :closed => 141  // As SIGPIPE would, after `| head`.
-      io.Error(cause) => io.report(3, "halfdecode: the output is incomplete: {cause}")
+      io.Error(cause) => report_failed_write(cause)
     }
   }
 

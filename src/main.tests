@@ -233,6 +233,25 @@ test "a reader that goes away ends the tool with 141" with scenarios {
   })
 }
 
+test "help that can be written is printed whole, with exit code 0" with scenarios {
+  help = """
+    usage: halfdecode [options] [TRACE]
+    Decodes a logic analyzer's raw trace of the sensor, and prints a line for each frame.
+      TRACE       a byte for each sample; standard input if it's left out
+      --rate HZ   samples per second (required)
+      --clock N   the clock's channel, from 0 to 7 (0 by default)
+      --data N    the data's channel, from 0 to 7 (1 by default)
+      --gap TIME  the clock's rest that ends a frame, a whole number of microseconds (0.1ms by default)
+      -h, --help
+
+    """
+  with_tool(() => {
+    for arguments in ["--help", "-h", "--gap 1.5us --help"] {
+      expect run_command(arguments) == CommandResult { stdout: help }
+    }
+  })
+}
+
 // One burst of clock edges, and the rest after it. Most are whole frames.
 data Burst { length: Length, rest: u8 }
 type Length = whole | one_short | one_over | other(u8)
