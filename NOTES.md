@@ -1,20 +1,5 @@
 # Notes
 
-## Open questions
-SPEC.md doesn't give the sensor's protocol or the trace's format, so these were decided here.
-
-1. **Where is the status byte?** It's taken to be the first 8 bits of every frame, always sampled
-   on the rising edge, so a whole frame has 24 clock pulses, or 48 edges. Its lowest two bits are
-   the mode: 0 is rising, 1 is falling and 2 is shifted.
-2. **What is the shifted first bit opposite to?** The word's first bit is taken on the falling edge
-   of its pulse, and the other 15 on the rising edge.
-3. **What separates frames?** There's no select line, so a frame ends when the clock rests. The
-   rest is 100 microseconds or more, unless `--gap` gives another.
-4. **What does the analyzer export?** Raw binary, with a byte for each sample and a bit for each
-   channel. It has no times in it, so `--rate` is required. CSV and VCD aren't read.
-
-REVIEWS.md has eight more for the owner to decide. Four are ways for a wrong reading to say `ok`.
-
 ## Rules that must always hold
 1. The bits of a word are exactly the data levels at the edges that its frame's mode dictates, most
    significant first.
@@ -28,6 +13,17 @@ REVIEWS.md has eight more for the owner to decide. Four are ways for a wrong rea
    somewhere in it, and the whole listing was written.
 
 ## Other rules that a user would notice
+- The status byte is the first 8 bits of every frame, always sampled on the rising edge, so a whole
+  frame has 24 clock pulses, or 48 edges. Its lowest two bits are the mode: 0 is rising, 1 is falling
+  and 2 is shifted.
+- In shifted mode, the word's first bit is taken on the falling edge of its pulse, and the other 15
+  on the rising edge.
+- There's no select line, so a frame ends when the clock rests. The rest is 100 microseconds or more,
+  unless `--gap` gives another.
+- Any 48 edges between rests are a whole frame, however unevenly they're spaced.
+- A trace is raw binary, with a byte for each sample and a bit for each channel. It has no times in
+  it, so `--rate` is required. CSV and VCD aren't read.
+- A file that's rewritten or grows while it's read isn't noticed.
 - An edge is at the first sample that shows the clock's new level, and the data is read from that
   same sample. A trace's first sample is never an edge.
 - The clock may rest high or low. Bit N is on a frame's Nth rising or Nth falling edge either way.
@@ -43,7 +39,7 @@ REVIEWS.md has eight more for the owner to decide. Four are ways for a wrong rea
   had its listing written. It's reported even if frames have faults. With no frames, the only message
   is the one about the clock.
 - Glitches aren't filtered out. Even a lone edge is reported, as a frame with too few edges.
-- The status byte's upper six bits are ignored.
+- The status byte's upper six bits are ignored, so a frame that has them set can be `ok`.
 - An infinity isn't a NaN, so it's printed as `Infinity` or `-Infinity`, with no fault.
 - A value has the fewest digits that identify it in single precision, as in `0.099975586` or
   `5.9604645e-8`. Its last digit is the nearest that does, and a tie goes away from zero. Only a value

@@ -101,7 +101,7 @@ that are checked at run time.
 - They show which number is printed as a value, but not its digits, which Stet's library writes.
 - They're about the protocol as src/waveform.stet defines it, and the lines as src/listing.stet
   does. NaN is defined in src/reading.stet, and time in src/timing.stet. No proof can say that a
-  real sensor works that way, so see the open questions in NOTES.md.
+  real sensor works that way. That rests on the owner's word, which NOTES.md records as rules.
 
 ## What's only tested
 

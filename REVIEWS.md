@@ -22,27 +22,27 @@ Tried on the built program:
    capture is always a reading behind, and the last one before a sensor goes quiet is never shown.
    This is now fixed.
 
-### For the owner to decide
-SPEC.md allows each of these. The first four give a wrong reading that says `ok`, with exit code 0.
+### Gaps, and what the owner decided
+SPEC.md allowed each of these. The first four gave a wrong reading that said `ok`, with exit code 0.
+The owner had 1 and 6 mended and kept the other six, which NOTES.md has as rules.
 
 1. **The wrong data channel, or a loose data probe, reads as zeros.** With `--data 5`, each whole frame
-   of examples/bench.bin is `rising 0x0000 0 ok`. Should a data line that never changes be a fault?
+   of examples/bench.bin is `rising 0x0000 0 ok`. Mended: a data line that never changes now gets a
+   message and exit code 1.
 2. **Any 48 edges pass for a frame.** A frame of 21.5 read as 0.0032958984 when it lost a pulse and
    gained one, and as -0.0032958984 when it had an extra pulse and the capture began after its first.
-   With a gap that's too long, the ends of two cut frames made 0.34375. Should uneven pulses break a
-   frame, or a rest have to be seen on both sides of it? That would also refuse some good frames.
+   With a gap that's too long, the ends of two cut frames made 0.34375. Kept.
 3. **The data is read in the sample that shows the edge.** If the sensor moves to its next bit within
-   that sample, every bit is off by one, and 21.5 reads as -0.0032958984. Should it be read a sample
-   earlier, or a change at the edge be a fault? That depends on how long the sensor holds its data.
+   that sample, every bit is off by one, and 21.5 reads as -0.0032958984. Kept.
 4. **A file that changes while it's read is noticed only if it shrinks.** One that was rewritten in
    place gave 1,098 readings of the old capture and 18,902 of the new. One that grew from 20,000 frames
-   to 40,000 gave the first 20,000. Should those exit with 2?
+   to 40,000 gave the first 20,000. Kept.
 5. **A rest within a sample of the gap may not end a frame,** since the gap is rounded up. At 3.125 MHz
    with the default gap, 20 frames with rests of exactly 100 µs gave 6 readings, and the others ran
-   together as broken. `--gap 99us` gave all 20. Should the gap be rounded down instead?
+   together as broken. `--gap 99us` gave all 20. Kept.
 6. **`--gap` is in whole microseconds.** Frames that are 0.8 µs apart can't be separated, and `1.5us`
-   or `500ns` is refused with a message that doesn't say why. Is the sensor ever that fast?
-7. **An infinity is `ok`, and so is a status byte with any of its upper six bits set.** Does the sensor
-   use either to report a fault?
+   or `500ns` was refused with a message that didn't say why. Mended: they're still refused, and the
+   message and `--help` now say why.
+7. **An infinity is `ok`, and so is a status byte with any of its upper six bits set.** Kept.
 8. **Negative zero prints as `0`,** and 83 tiny negative values push the fault one place to the right.
-   That matters only to a script that needs the sign of zero, or cuts lines by position.
+   That matters only to a script that needs the sign of zero, or cuts lines by position. Kept.
