@@ -10,7 +10,10 @@
 6. Output that's incomplete never comes with exit code 0 or 1. After a failed read, each line is
    one that the whole trace would have given.
 7. A trace's exit code is 0 exactly when it has a frame, every frame is ok, the data line changed
-   somewhere in it, and the whole listing was written.
+   somewhere in it, it has no bad line, and the whole listing was written.
+8. A CSV with no bad line gives the same lines and exit code as the raw trace that it stands for, with
+   the times moved by its first row's.
+9. A bad line is never skipped or guessed at, and nothing in or after it affects a printed line.
 
 ## Other rules that a user would notice
 - The status byte is the first 8 bits of every frame, always sampled on the rising edge, so a whole
@@ -21,14 +24,17 @@
 - There's no select line, so a frame ends when the clock rests. The rest is 100 microseconds or more,
   unless `--gap` gives another.
 - Any 48 edges between rests are a whole frame, however unevenly they're spaced.
-- A trace is raw binary, with a byte for each sample and a bit for each channel. It has no times in
-  it, so `--rate` is required. CSV and VCD aren't read.
+- A trace is raw or CSV, as `--format` says. Without that, a file whose name ends in `.csv`, in any
+  letter case, is CSV, and anything else is raw, including standard input. VCD isn't read.
+- A raw trace has a byte for each sample and a bit for each channel. It has no times in it, so `--rate`
+  is required. CSV has its own, so it refuses `--rate`, with exit code 2.
 - A file that's rewritten or grows while it's read isn't noticed.
 - An edge is at the first sample that shows the clock's new level, and the data is read from that
   same sample. A trace's first sample is never an edge.
 - The clock may rest high or low. Bit N is on a frame's Nth rising or Nth falling edge either way.
-- A line's time is that of its frame's first edge, counted from the trace's first sample and rounded
-  down to the nanosecond.
+- A line's time is that of its frame's first edge, rounded down to the nanosecond. For a raw trace
+  it's counted from the first sample, and for CSV it's the file's own. A negative one pushes the other
+  columns right, and zero has no sign.
 - The start and the end of a trace count as rests. A frame that they cut short is broken, and one
   that has its 48 edges is whole.
 - A frame gets its line as soon as the samples that end its rest are read. On a live pipe, it doesn't
@@ -49,3 +55,27 @@
 - `--gap` is a whole number of microseconds, is rounded up to whole samples, and has to be longer
   than one sample. Any spelling of such a length will do, as in `2000ns` or `1.5ms`. A fraction of a
   microsecond gets the same refusal as text that can't be read as a time.
+
+### CSV
+- Lines end in LF or CRLF, and the last needs no ending. A CR that no LF follows is an ordinary byte,
+  even at the end of the file.
+- A line with over 4,096 bytes before its ending is bad, even if it's a comment or the header. Its
+  spaces count, and the byte order mark doesn't. One that never ends is refused without waiting.
+- One UTF-8 byte order mark at the start is ignored, and so are spaces around lines and fields. A tab
+  isn't a space.
+- Empty lines are skipped, and so are those that begin with `#` or `;`. The first remaining line is a
+  header, and is ignored, unless it begins with a digit or a minus sign. All the others are rows.
+- Commas separate a row's fields, with no quoting, and every row has as many as the first row.
+- The first field is a time in seconds: an optional minus sign, one to seven digits, and optionally a
+  point and one or more digits. It's read exactly and rounded down to the nanosecond, so
+  `-0.0000000415` is `-0.000000042`. Once rounded, it must be later than the previous row's.
+- The next fields are channels 0, 1 and so on. Those that `--clock` and `--data` name must be there,
+  and be `0` or `1`. The others may hold anything.
+- The rows stand for a raw trace of a billion samples a second. Its first sample is the first row, its
+  last is the last row, and each row's levels hold until the next. With no rows, there are no frames.
+- On a live pipe, a frame gets its line once a row that completes its rest is read, with its ending.
+  A row is itself a sample, so that can be a row 1 ns short of the gap, if the clock holds still in it.
+- A bad line stops the tool as a failed read does, with exit code 2. The only message is
+  `halfdecode: line 7: ` and what's wrong. Lines count from 1, including skipped ones and the header.
+- After a failed read, a line whose ending wasn't read is neither a row nor a bad line.
+- The work grows with the file's size, and not with the time that it spans. Memory doesn't grow.
