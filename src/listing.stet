@@ -3,12 +3,12 @@
 import half { F16 }
 import ./frame { Decoded }
 import ./reading { has_nan_pattern }
-import ./timing { Rate, time_text }
+import ./timing { Timebase, time_text }
 import ./waveform { ClockEdge, content_of }
 
 // The whole output: a line for each burst of clock edges, in order, and nothing else.
-pub spec fn listing_of(bursts: [[ClockEdge]], rate: Rate) -> [u8] {
-  bursts.flat_map(burst => burst_line(burst, rate))
+pub spec fn listing_of(bursts: [[ClockEdge]], timebase: Timebase) -> [u8] {
+  bursts.flat_map(burst => burst_line(burst, timebase))
 }
 
 // How many of those lines have a fault.
@@ -21,14 +21,14 @@ pub spec fn is_clean(bursts: [[ClockEdge]]) -> Bool {
   bursts.size > 0 and every burst in bursts { is_number(content_of(burst)) }
 }
 
-spec fn burst_line(burst: [ClockEdge], rate: Rate) -> [u8] {
+spec fn burst_line(burst: [ClockEdge], timebase: Timebase) -> [u8] {
   first = burst.first() else return []
-  line_text(first.at, burst.size, content_of(burst), rate)
+  line_text(first.at, burst.size, content_of(burst), timebase)
 }
 
 // The line for a frame that starts at this sample.
-pub spec fn line_text(start: Int, edge_count: Int, content: Decoded, rate: Rate) -> [u8] {
-  time_text(start, rate)
+pub spec fn line_text(start: Int, edge_count: Int, content: Decoded, timebase: Timebase) -> [u8] {
+  time_text(start, timebase)
     + "  "
     + mode_column(content)
     + "  "
@@ -86,9 +86,14 @@ pub spec fn is_number(content: Decoded) -> Bool {
 }
 
 // What must never go wrong for someone who reads a line, stated without its columns' definitions.
-pub proof fn a_line_never_misleads(start: Int, edge_count: Int, content: Decoded, rate: Rate) {
-  spec line = line_text(start, edge_count, content, rate)
-  spec after_time = line[time_text(start, rate).size..]
+pub proof fn a_line_never_misleads(
+  start: Int,
+  edge_count: Int,
+  content: Decoded,
+  timebase: Timebase,
+) {
+  spec line = line_text(start, edge_count, content, timebase)
+  spec after_time = line[time_text(start, timebase).size..]
 
   claim line.ends_with("ok\n") == is_number(content)
 

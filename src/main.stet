@@ -10,7 +10,7 @@ import ./levels { Levels }
 import ./listing { faults_in, is_clean, listing_of }
 import ./report { Tally, faults_among, frames_give_the_listing, lines_of }
 import ./scanner { Channel, Scanner, Setup, followed_by }
-import ./timing { Rate, is_rounded_up }
+import ./timing { Rate, Timebase, is_rounded_up }
 import ./waveform { bursts_in, data_changes_in, ended_bursts_in, records_all }
 
 const program = "halfdecode"
@@ -61,7 +61,7 @@ fn setup_for(options: Options) -> Setup {
 }
 
 // Prints each piece's frames before it reads the next, so a long trace takes little memory.
-fn decode(edit input: io.Reader, setup: Setup, rate: Rate) -> Summary {
+fn decode(edit input: io.Reader, setup: Setup, timebase: Timebase) -> Summary {
   proved require input.position() == 0 and input.end == system.no_limit
   proved require input.buffered().is_empty()
   claim never uses files except [files.read]
@@ -70,7 +70,7 @@ fn decode(edit input: io.Reader, setup: Setup, rate: Rate) -> Summary {
   // The output is the listing of the whole trace, however the reads cut it up.
   claim every trace: List<u8> {
     if succeeds and io.holds(old input.name, trace) {
-      io.printed() == listing_of(bursts_in(trace, setup), rate)
+      io.printed() == listing_of(bursts_in(trace, setup), timebase)
         and result.tally.frames == bursts_in(trace, setup).size
         and result.tally.faults == faults_in(bursts_in(trace, setup))
         and result.has_data_changed == data_changes_in(trace, setup)
@@ -83,7 +83,8 @@ fn decode(edit input: io.Reader, setup: Setup, rate: Rate) -> Summary {
     wanted == 1 and reader.buffered().is_empty() and every trace: List<u8> {
       if io.holds(reader.name, trace) {
         reader.position() <= trace.size
-          and io.printed() == listing_of(ended_bursts_in(trace[..reader.position()], setup), rate)
+          and io.printed()
+            == listing_of(ended_bursts_in(trace[..reader.position()], setup), timebase)
       }
     }
   }
@@ -92,7 +93,7 @@ fn decode(edit input: io.Reader, setup: Setup, rate: Rate) -> Summary {
   claim every trace: List<u8> {
     if fails Unreadable and io.holds(old input.name, trace) {
       input.position() <= trace.size
-        and io.printed() == listing_of(ended_bursts_in(trace[..input.position()], setup), rate)
+        and io.printed() == listing_of(ended_bursts_in(trace[..input.position()], setup), timebase)
     }
   }
 
@@ -113,7 +114,7 @@ fn decode(edit input: io.Reader, setup: Setup, rate: Rate) -> Summary {
     }
 
     invariant records_all(scanner.returned, ended_bursts_in(scanner.seen, setup))
-    invariant io.printed() == lines_of(scanner.returned, rate)
+    invariant io.printed() == lines_of(scanner.returned, timebase)
     invariant tally.frames == scanner.returned.size
     invariant tally.faults == faults_among(scanner.returned)
     invariant data_levels.has_been_low
@@ -121,22 +122,22 @@ fn decode(edit input: io.Reader, setup: Setup, rate: Rate) -> Summary {
     invariant data_levels.has_been_high
       == any sample in scanner.seen { has_bit(sample, setup.data) }
 
-    proof frames_give_the_listing(scanner.returned, ended_bursts_in(scanner.seen, setup), rate)
+    proof frames_give_the_listing(scanner.returned, ended_bursts_in(scanner.seen, setup), timebase)
 
     // If this fails, a frame that hasn't ended gets no line, since some of its edges may be unread.
     size = input.fill(1) catch cause { fail Unreadable { cause } }
     if size == 0 { break }
-    print(tally.lines_for(scanner.scan(input.buffered()), rate))
+    print(tally.lines_for(scanner.scan(input.buffered()), timebase))
     data_levels.add(input.buffered(), setup.data)
     input.skip(input.buffered().size)
   }
 
   last = scanner.last_frame()
-  if last is some(frame) { print(tally.lines_for([frame], rate)) }
+  if last is some(frame) { print(tally.lines_for([frame], timebase)) }
   proof frames_give_the_listing(
     followed_by(scanner.returned, last),
     bursts_in(scanner.seen, setup),
-    rate,
+    timebase,
   )
   Summary { tally, has_data_changed: data_levels.has_changed() }
 }
@@ -175,10 +176,10 @@ fn main() -> u8 {
   claim decode.calls.size <= 1
 
   // The trace is decoded as the options say.
-  claim before decode(input, setup, rate) {
+  claim before decode(input, setup, timebase) {
     any cli.read<Options>(_, _, _, _, _) returned options {
       is_setup_for(options, setup)
-        and rate == options.rate
+        and timebase == :from_zero(options.rate)
         and if options.trace?.path() is some(path) { input.name == path.display() }
     }
   }
@@ -186,10 +187,10 @@ fn main() -> u8 {
   // The output is the trace's listing and nothing else, and the exit code says whether it has
   // readings and no faults, from a data line on which the sensor was heard.
   claim every trace: List<u8> {
-    every decode(input, setup, rate) returned _ {
+    every decode(input, setup, timebase) returned _ {
       if io.holds(input.name, trace) {
         is_success = is_clean(bursts_in(trace, setup)) and data_changes_in(trace, setup)
-        io.printed() == listing_of(bursts_in(trace, setup), rate)
+        io.printed() == listing_of(bursts_in(trace, setup), timebase)
           and result == if is_success { 0 } else { 1 }
       }
     }
@@ -220,7 +221,7 @@ fn main() -> u8 {
     return io.report(2, "halfdecode: {e}")
   }
 
-  summary = decode(edit input, setup, options.rate) catch e {
+  summary = decode(edit input, setup, :from_zero(options.rate)) catch e {
     return match e {
       Unreadable(unreadable) => io.report(2, "halfdecode: {unreadable.cause}")
       io.Error(cause) => report_failed_write(cause)

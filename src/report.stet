@@ -5,7 +5,7 @@ import ./listing {
   fault_column, faults_in, hex_digits, is_number, line_text, listing_of, mode_column,
 }
 import ./reading { Reading }
-import ./timing { Rate }
+import ./timing { Timebase }
 import ./waveform { ClockEdge, decoding_gives_the_content, records_all }
 
 pub type Verdict = ok | fault
@@ -16,27 +16,27 @@ const value_width = 15  // As in "-0.000061035156".
 pub data Tally { frames: Int = 0, faults: Int = 0 }
 
 // Returns the frames' lines, and counts them.
-pub fn Tally.lines_for(edit self, frames: [Frame], rate: Rate) -> Text {
-  claim result == lines_of(frames, rate)
+pub fn Tally.lines_for(edit self, frames: [Frame], timebase: Timebase) -> Text {
+  claim result == lines_of(frames, timebase)
   claim @frames == old @frames + frames.size and @faults == old @faults + faults_among(frames)
 
   var lines = ""
   for frame in frames {
     @frames += 1
-    if add_line(edit lines, frame, rate) is :fault { @faults += 1 }
+    if add_line(edit lines, frame, timebase) is :fault { @faults += 1 }
   }
 
   lines
 }
 
 // Adds a frame's line to the output. A column that doesn't apply has a dash.
-pub fn add_line(edit out: Text, frame: Frame, rate: Rate) -> Verdict {
-  claim out == old out + line_text(frame.start, frame.edge_count, frame.decode(), rate)
+pub fn add_line(edit out: Text, frame: Frame, timebase: Timebase) -> Verdict {
+  claim out == old out + line_text(frame.start, frame.edge_count, frame.decode(), timebase)
 
   // Only a whole frame that holds a number is ok, and every such frame is.
   claim (result is :ok) == (frame.decode() is :word(word) and Reading.of(word.bits) is :value(_))
 
-  out.add(timing.seconds_at(frame.start, rate))
+  out.add(timing.seconds_at(frame.start, timebase))
   proof if frame.decode() is :word(word) { name_fills_the_column(word) }
   match frame.decode() {
     :word(word) => match Reading.of(word.bits) {
@@ -87,8 +87,8 @@ proof fn name_fills_the_column(word: Word) {
   }
 }
 
-pub spec fn lines_of(frames: [Frame], rate: Rate) -> [u8] {
-  frames.flat_map(frame => line_text(frame.start, frame.edge_count, frame.decode(), rate))
+pub spec fn lines_of(frames: [Frame], timebase: Timebase) -> [u8] {
+  frames.flat_map(frame => line_text(frame.start, frame.edge_count, frame.decode(), timebase))
 }
 
 pub spec fn faults_among(frames: [Frame]) -> Int {
@@ -96,16 +96,16 @@ pub spec fn faults_among(frames: [Frame]) -> Int {
 }
 
 // What's reported of the frames is what the listing says of the bursts that they record.
-pub proof fn frames_give_the_listing(frames: [Frame], bursts: [[ClockEdge]], rate: Rate) {
+pub proof fn frames_give_the_listing(frames: [Frame], bursts: [[ClockEdge]], timebase: Timebase) {
   require records_all(frames, bursts)
   decreases frames.size
 
-  claim lines_of(frames, rate) == listing_of(bursts, rate)
+  claim lines_of(frames, timebase) == listing_of(bursts, timebase)
   claim faults_among(frames) == faults_in(bursts)
 
   if frames.size > 0 {
     spec n = frames.size - 1
-    frames_give_the_listing(frames[..n], bursts[..n], rate)
+    frames_give_the_listing(frames[..n], bursts[..n], timebase)
     decoding_gives_the_content(frames[n], bursts[n])
   }
 }

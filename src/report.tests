@@ -6,7 +6,7 @@ fn line_for(status: u8, word: u16, edge_count: Size = 48) -> (Text, Verdict) {
   var levels = u64(0), out = ""
   for bit in reverse 0..24 { levels = levels * 4 + ((bits >> bit) & 1) * 0b11 }
   frame = Frame { start: 1500, end: 2000, first_edge: :rising, edge_count, levels }
-  verdict = add_line(edit out, frame, 1000)
+  verdict = add_line(edit out, frame, :from_zero(1000))
   (out, verdict)
 }
 
@@ -14,6 +14,13 @@ test "a reading has its time, mode, raw bits and value" {
   expect line_for(0, 0x4d60) == ("1.500000000  rising   0x4d60             21.5  ok\n", :ok)
   expect line_for(1, 0x8400) == ("1.500000000  falling  0x8400  -0.000061035156  ok\n", :ok)
   expect line_for(2, 0x0001) == ("1.500000000  shifted  0x0001     5.9604645e-8  ok\n", :ok)
+}
+
+test "a negative time pushes the other columns right" {
+  var out = ""
+  frame = Frame { start: 1500, end: 2000, first_edge: :rising, edge_count: 48, levels: 0 }
+  _ = add_line(edit out, frame, :nanoseconds_from(-201_500))
+  expect out == "-0.000200000  rising   0x0000                0  ok\n"
 }
 
 test "every value has the fewest digits that identify it" {

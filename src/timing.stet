@@ -2,17 +2,49 @@
 
 pub type Rate = Int where it >= 1, "must be at least 1"  // In samples per second.
 
-// Returns a sample's time since the first, in seconds, rounded down to the nanosecond.
-pub fn seconds_at(sample: Size, rate: Rate) -> Text {
-  claim result == time_text(sample, rate)
+pub const nanoseconds_per_second = 1_000_000_000
 
-  nanoseconds = Int(i128(sample % rate) * 1_000_000_000 / rate)
-  "{sample / rate}.{nanoseconds.zero_pad(9)}"
+// A time in a CSV file, in nanoseconds. Its seconds have up to seven digits, before rounding down.
+pub type Timestamp = Int
+  where -10_000_000 * nanoseconds_per_second <= it < 10_000_000 * nanoseconds_per_second
+
+// What gives a trace's samples their times.
+pub type Timebase =
+  | from_zero(Rate)
+  | nanoseconds_from(Timestamp)  // The first sample is at this time, and each lasts a nanosecond.
+
+// Returns a sample's time in seconds, rounded down to the nanosecond.
+pub fn seconds_at(sample: Size, timebase: Timebase) -> Text {
+  claim result == time_text(sample, timebase)
+
+  match timebase {
+    :from_zero(rate) => unsigned_seconds(sample, rate)
+    :nanoseconds_from(first) => {
+      seconds = unsigned_seconds((first + sample).abs(), nanoseconds_per_second)
+      if first + sample < 0 { "-{seconds}" } else { seconds }
+    }
+  }
+}
+
+fn unsigned_seconds(samples: Int, rate: Rate) -> Text {
+  proved require samples >= 0
+  claim result == length_text(samples * 1_000_000_000 / rate)
+
+  nanoseconds = Int(i128(samples % rate) * nanoseconds_per_second / rate)
+  "{samples / rate}.{nanoseconds.zero_pad(9)}"
 }
 
 // The time of a sample, from an exact count of nanoseconds.
-pub spec fn time_text(sample: Int, rate: Rate) -> [u8] {
-  nanoseconds = sample * 1_000_000_000 / rate
+pub spec fn time_text(sample: Int, timebase: Timebase) -> [u8] {
+  nanoseconds = match timebase {
+    :from_zero(rate) => sample * 1_000_000_000 / rate
+    :nanoseconds_from(first) => first + sample
+  }
+
+  if nanoseconds < 0 { "-" + length_text(-nanoseconds) } else { length_text(nanoseconds) }
+}
+
+spec fn length_text(nanoseconds: Int) -> [u8] {
   signed_decimal(nanoseconds / 1_000_000_000) + "." + zero_padded(nanoseconds % 1_000_000_000, 9)
 }
 
@@ -32,10 +64,16 @@ pub spec fn is_rounded_up(count: Int, duration: Duration, rate: Rate) -> Bool {
   (count - 1) * 1_000_000 < duration.micros() * rate <= count * 1_000_000
 }
 
-expect seconds_at(0, 1) == "0.000000000"
-expect seconds_at(120, 1_000_000) == "0.000120000"
-expect seconds_at(48_000_001, 24_000_000) == "2.000000041"
-expect seconds_at((1 << 56) - 1, 1 << 56) == "0.999999999"
+expect seconds_at(0, :from_zero(1)) == "0.000000000"
+expect seconds_at(120, :from_zero(1_000_000)) == "0.000120000"
+expect seconds_at(48_000_001, :from_zero(24_000_000)) == "2.000000041"
+expect seconds_at((1 << 56) - 1, :from_zero(1 << 56)) == "0.999999999"
+
+expect seconds_at(5, :nanoseconds_from(2_000_000_000)) == "2.000000005"
+expect seconds_at(0, :nanoseconds_from(-200_000)) == "-0.000200000"
+expect seconds_at(199_999, :nanoseconds_from(-200_000)) == "-0.000000001"
+expect seconds_at(200_000, :nanoseconds_from(-200_000)) == "0.000000000"
+expect seconds_at(1, :nanoseconds_from(-10_000_000_000_000_000)) == "-9999999.999999999"
 
 expect samples_in(100us, 1_000_000) == 100
 expect samples_in(100us, 1_000_001) == 101
