@@ -58,6 +58,14 @@ pub fn Scanner.scan(edit self, samples: [u8]) -> List<Frame> {
   complete
 }
 
+// Jumps ahead to a later sample, as if the last one had been repeated until then. That adds no
+// edge, and the next scan returns any frame that this rest has ended.
+pub fn Scanner.hold_until(edit self, position: Size) {
+  require position >= @position
+
+  @position = position
+}
+
 // Looks at every sample. This defines what `batched_scan` has to do.
 fn Scanner.plain_scan(edit self, samples: [u8]) -> List<Frame> {
   require @position + samples.size <= max_samples
