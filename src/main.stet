@@ -1,4 +1,4 @@
-// halfdecode --rate HZ [--clock N] [--data N] [--gap TIME] [TRACE]
+// halfdecode [--format raw|csv] [--rate HZ] [--clock N] [--data N] [--gap TIME] [TRACE]
 
 // No index or arithmetic can fail, here or in the modules that this imports.
 must only panic explicitly
@@ -6,21 +6,28 @@ must only panic explicitly
 import cli
 import io
 import system
+import ./csv_parser { BadLine, Parser }
 import ./levels { Levels }
 import ./listing { faults_in, is_clean, listing_of }
+import ./playback { Player }
 import ./report { Tally, faults_among, frames_give_the_listing, lines_of }
 import ./scanner { Channel, Scanner, Setup, followed_by }
-import ./timing { Rate, Timebase, is_rounded_up }
+import ./timing { Rate, Timebase, is_rounded_up, nanoseconds_per_second }
 import ./waveform { bursts_in, data_changes_in, ended_bursts_in, records_all }
 
 const program = "halfdecode"
 
 type Gap = Duration where it > 0s, "must be more than 0"
 
-// Decodes a logic analyzer's raw trace of the sensor, and prints a line for each frame.
+type Format = raw | csv
+
+// Decodes a logic analyzer's trace of the sensor, and prints a line for each frame.
+// A raw trace has a byte for each sample. CSV has an optional header, and a row for each change,
+// such as -0.0002,1,0: a time in seconds, and then channel 0, channel 1 and so on.
 data Options {
-  trace: cli.FileOrDash?,  // a byte for each sample; standard input if it's left out
-  rate: Rate,              // samples per second
+  trace: cli.FileOrDash?,  // the trace's file; standard input if it's left out
+  format: Format?,         // csv by default if TRACE ends in .csv, and otherwise raw
+  rate: Rate?,             // samples per second, which raw requires and csv refuses
   clock: Channel = 0,      // the clock's channel, from 0 to 7
   data: Channel = 1,       // the data's channel, from 0 to 7
   gap: Gap = 100us,        // the clock's rest that ends a frame, a whole number of microseconds
@@ -28,6 +35,7 @@ data Options {
 
 Options is cli.Cli {
   trace as "TRACE"
+  format as "--format FORMAT"
   rate as "--rate HZ"
   clock as "--clock N"
   data as "--data N"
@@ -39,20 +47,43 @@ type Unreadable { cause: io.Error }
 // What's known of a trace that was read to its end.
 data Summary { tally: Tally, has_data_changed: Bool }
 
-spec fn is_setup_for(options: Options, setup: Setup) -> Bool {
-  setup.clock == options.clock
-    and setup.data == options.data
-    and is_rounded_up(setup.gap, options.gap, options.rate)
+fn format_of(options: Options) -> Format {
+  if options.format is some(format) { return format }
+  if options.trace is some(trace) and trace.text().ends_with_no_case_ascii(".csv") {
+    :csv
+  } else {
+    :raw
+  }
 }
 
-fn setup_for(options: Options) -> Setup {
-  claim if succeeds { is_setup_for(options, result) }
+// Returns the rate of the raw trace, or of the one that a CSV's rows stand for.
+fn rate_for(options: Options) -> Rate {
+  match (format_of(options), options.rate) {
+    (:raw, some(rate)) => rate
+    (:raw, none) => fail cli.invalid(program, "--rate is needed")
+    (:csv, some(_)) =>
+      fail cli.invalid(program, "--rate can't be used with CSV, which has its own times")
+    (:csv, none) => nanoseconds_per_second
+  }
+}
+
+spec fn is_setup_for(options: Options, rate: Rate, setup: Setup) -> Bool {
+  setup.clock == options.clock
+    and setup.data == options.data
+    and is_rounded_up(setup.gap, options.gap, rate)
+}
+
+fn setup_for(options: Options, rate: Rate) -> Setup {
+  claim if succeeds { is_setup_for(options, rate, result) }
 
   // It refuses just a gap of one sample or less, or of more than an Int can count.
-  claim succeeds == (1_000_000 < options.gap.micros() * options.rate <= Int.max_value() * 1_000_000)
+  claim succeeds == (1_000_000 < options.gap.micros() * rate <= Int.max_value() * 1_000_000)
 
-  gap = timing.samples_in(options.gap, options.rate)
-    else fail cli.invalid(program, "--gap is too long to count at this --rate")
+  gap = timing.samples_in(options.gap, rate) else {
+    how: LogLine = if options.rate is none { "in nanoseconds" } else { "at this --rate" }
+    fail cli.invalid(program, "--gap is too long to count {how}")
+  }
+
   if gap <= 1 {
     fail cli.invalid(program, "--gap must be longer than one sample at this --rate")
   }
@@ -61,7 +92,7 @@ fn setup_for(options: Options) -> Setup {
 }
 
 // Prints each piece's frames before it reads the next, so a long trace takes little memory.
-fn decode(edit input: io.Reader, setup: Setup, timebase: Timebase) -> Summary {
+fn decode_raw(edit input: io.Reader, setup: Setup, timebase: Timebase) -> Summary {
   proved require input.position() == 0 and input.end == system.no_limit
   proved require input.buffered().is_empty()
   claim never uses files except [files.read]
@@ -142,6 +173,30 @@ fn decode(edit input: io.Reader, setup: Setup, timebase: Timebase) -> Summary {
   Summary { tally, has_data_changed: data_levels.has_changed() }
 }
 
+// Does the same for a CSV export, and stops at a bad line as it does at a failed read.
+fn decode_csv(edit input: io.Reader, setup: Setup) -> Summary {
+  var parser = Parser.new(setup), player = Player.new(setup), tally = Tally {}
+  loop {
+    // A line stays in the buffer until it's whole.
+    unfinished = input.buffered().size
+    size = input.fill(unfinished + 1) catch cause { fail Unreadable { cause } }
+    is_end = size == unfinished
+    parsed = parser.parse(input.buffered(), is_end)
+    input.skip(parsed.size)
+
+    frames = player.play(parsed.rows)
+    print(tally.lines_for(frames, player.timebase()))
+    if parser.bad_line is some(bad_line) { fail bad_line }
+    if is_end { break }
+  }
+
+  if player.scanner.last_frame() is some(frame) {
+    print(tally.lines_for([frame], player.timebase()))
+  }
+
+  Summary { tally, has_data_changed: player.data_levels.has_changed() }
+}
+
 // A proof can't follow a loop's output through `io.with_stdout`, and this needs no buffer, since
 // it's given a piece's lines at once. Most pieces of a quiet trace have none.
 fn print(lines: Str) {
@@ -173,13 +228,14 @@ fn explain(stop: cli.Error) -> u8 {
 fn main() -> u8 {
   claim never uses files except [files.read]
   claim never uses programs
-  claim decode.calls.size <= 1
+  claim decode_raw.calls.size <= 1
 
   // The trace is decoded as the options say.
-  claim before decode(input, setup, timebase) {
+  claim before decode_raw(input, setup, timebase) {
     any cli.read<Options>(_, _, _, _, _) returned options {
-      is_setup_for(options, setup)
-        and timebase == :from_zero(options.rate)
+      options.rate is some(rate)
+        and is_setup_for(options, rate, setup)
+        and timebase == :from_zero(rate)
         and if options.trace?.path() is some(path) { input.name == path.display() }
     }
   }
@@ -187,7 +243,7 @@ fn main() -> u8 {
   // The output is the trace's listing and nothing else, and the exit code says whether it has
   // readings and no faults, from a data line on which the sensor was heard.
   claim every trace: List<u8> {
-    every decode(input, setup, timebase) returned _ {
+    every decode_raw(input, setup, timebase) returned _ {
       if io.holds(input.name, trace) {
         is_success = is_clean(bursts_in(trace, setup)) and data_changes_in(trace, setup)
         io.printed() == listing_of(bursts_in(trace, setup), timebase)
@@ -197,10 +253,10 @@ fn main() -> u8 {
   }
 
   // Output that's incomplete never passes for a whole listing.
-  claim if decode failed Unreadable(_) { result == 2 }
-  claim if decode failed io.Error(_) { result == 3 or result == 141 }
+  claim if decode_raw failed Unreadable(_) { result == 2 }
+  claim if decode_raw failed io.Error(_) { result == 3 or result == 141 }
   claim if io.reader_or_stdin failed _ { result == 2 }
-  claim if setup_for failed _ { result == 2 }
+  claim if rate_for failed _ or setup_for failed _ { result == 2 }
 
   // No failed write goes unreported, whatever was being printed. The library's own printing can't
   // report one, so it's never left to print the help.
@@ -212,17 +268,26 @@ fn main() -> u8 {
   // Nothing else keeps a trace from being decoded, once the options are accepted.
   claim cli.read<Options>(_, _, _, _, _) called
   claim after cli.read<Options>(_, _, _, _, _) returned _ {
-    decode called or setup_for failed _ or io.reader_or_stdin failed _
+    decode_raw called
+      or decode_csv called
+      or rate_for failed _
+      or setup_for failed _
+      or io.reader_or_stdin failed _
   }
 
   options = cli.read<Options>(program, prints_help: false) catch e { return explain(e) }
-  setup = setup_for(options) catch e { return cli.report(e) }
+  rate = rate_for(options) catch e { return cli.report(e) }
+  setup = setup_for(options, rate) catch e { return cli.report(e) }
   var input = io.reader_or_stdin(options.trace?.path()) catch e {
     return io.report(2, "halfdecode: {e}")
   }
 
-  summary = decode(edit input, setup, :from_zero(options.rate)) catch e {
+  summary = match format_of(options) {
+    :raw => decode_raw(edit input, setup, :from_zero(rate))
+    :csv => decode_csv(edit input, setup)
+  } catch e {
     return match e {
+      BadLine(bad) => io.report(2, "halfdecode: line {bad.number}: {bad.problem}")
       Unreadable(unreadable) => io.report(2, "halfdecode: {unreadable.cause}")
       io.Error(cause) => report_failed_write(cause)
     }

@@ -162,6 +162,11 @@ table Mistake     | arguments: Str                        | message: Str {
   same_channel    | "--rate 1000000 --clock 1"            | "must be different channels"
   short_gap       | "--rate 10000"                        | "longer than one sample"
   long_gap        | "--rate 9000000000000000000 --gap 1h" | "to count at this --rate"
+  no_such_format  | "--format vcd"                        | "one of raw, csv"
+  raw_and_no_rate | "--format raw x.csv"                  | "--rate is needed"
+  csv_and_rate    | "--format csv --rate 1000000000"      | "--rate can't be used with CSV"
+  long_csv_gap    | "--format csv --gap 300y"             | "to count in nanoseconds"
+  no_such_csv     | "x.csv"                               | "\"x.csv\": no such file or folder"
   no_such_file    | "--rate 1000000 x"                    | "\"x\": no such file or folder"
 }
 
@@ -236,12 +241,15 @@ test "a reader that goes away ends the tool with 141" with scenarios {
 test "help that can be written is printed whole, with exit code 0" with scenarios {
   help = """
     usage: halfdecode [options] [TRACE]
-    Decodes a logic analyzer's raw trace of the sensor, and prints a line for each frame.
-      TRACE       a byte for each sample; standard input if it's left out
-      --rate HZ   samples per second (required)
-      --clock N   the clock's channel, from 0 to 7 (0 by default)
-      --data N    the data's channel, from 0 to 7 (1 by default)
-      --gap TIME  the clock's rest that ends a frame, a whole number of microseconds (0.1ms by default)
+    Decodes a logic analyzer's trace of the sensor, and prints a line for each frame.
+    A raw trace has a byte for each sample. CSV has an optional header, and a row for each change,
+    such as -0.0002,1,0: a time in seconds, and then channel 0, channel 1 and so on.
+      TRACE            the trace's file; standard input if it's left out
+      --format FORMAT  csv by default if TRACE ends in .csv, and otherwise raw (one of raw, csv)
+      --rate HZ        samples per second, which raw requires and csv refuses
+      --clock N        the clock's channel, from 0 to 7 (0 by default)
+      --data N         the data's channel, from 0 to 7 (1 by default)
+      --gap TIME       the clock's rest that ends a frame, a whole number of microseconds (0.1ms by default)
       -h, --help
 
     """
@@ -452,5 +460,189 @@ test "whichever call the disk fails, the user gets the first lines and is told" 
     }
 
     expect endings == [(0, 2), (1, 2), (2, 2), (3, 2), (3, 0)]
+  })
+}
+
+// One clock edge of a frame, at a time in nanoseconds.
+data Change { time: Int, clock: Int, data: Int }
+
+// Returns a frame's edges, a microsecond apart. The edge that a bit isn't sampled on sees its
+// opposite.
+fn frame_changes(start: Int, mode: Int, word: Int, first_clock: Int = 1) -> List<Change> {
+  List.filled_by(48, edge => {
+    pulse = edge / 2
+    bit = ((mode * 0x1_0000 + word) >> (23 - pulse)) & 1
+    clock = (first_clock + edge) % 2
+    is_on_falling = (mode == 1 and pulse >= 8) or (mode == 2 and pulse == 8)
+    Change { time: start + edge * 1000, clock, data: bit ^ Int(is_on_falling == (clock == 1)) }
+  })
+}
+
+fn in_seconds(nanoseconds: Int) -> Text {
+  sign = if nanoseconds < 0 { "-" } else { "" }
+  "{sign}{nanoseconds.abs() / 1_000_000_000}.{(nanoseconds.abs() % 1_000_000_000).zero_pad(9)}"
+}
+
+fn frame_rows(start: Int, mode: Int, word: Int) -> Text {
+  frame_changes(start, mode, word).map(c => "{in_seconds(c.time)},{c.clock},{c.data}\n").join("")
+}
+
+const csv_header = "Time [s],Channel 0,Channel 1\n"
+const warm_rows = "0.000000000,0,0\n" + frame_rows(200_000, 0, 0x4d60)
+const warm_csv_line = "0.000200000  rising   0x4d60             21.5  ok\n"
+
+const bench_csv = csv_header
+  + warm_rows
+  + frame_rows(600_000, 1, 0x63e9)
+  + frame_rows(1_000_000, 2, 0xc920)
+  + "0.002000000,0,1\n"
+
+const bench_lines = warm_csv_line
+  + "0.000600000  falling  0x63e9           1012.5  ok\n"
+  + "0.001000000  shifted  0xc920           -10.25  ok\n"
+
+test "a file is CSV if its name ends in .csv, or if --format says so" with scenarios {
+  with_tool(() => {
+    for name in ["bench.csv", "bench.CsV", ".csv", "bench.txt"] {
+      scenarios.write_file("./{name}", bench_csv)
+    }
+
+    for arguments in ["bench.csv", "bench.CsV", ".csv", "--format csv bench.txt"] {
+      expect run_command(arguments) == CommandResult { stdout: bench_lines }
+    }
+
+    expect run_command("--format csv", input: bench_csv) == CommandResult { stdout: bench_lines }
+    expect run_command("--rate 1000000 bench.csv") == CommandResult {
+      exit_code: 2,
+      stderr: "halfdecode: --rate can't be used with CSV, which has its own times (see --help)\n",
+    }
+  })
+}
+
+test "anything else is raw, and so is a .csv file if --format says so" with scenarios {
+  trace = at_rest + "121212121212123030121230303012121212123012303012" + "000000000"
+  stdout = "0.000010000  falling  0x63e9           1012.5  ok\n"
+  with_tool(() => {
+    for name in ["misnamed.csv", "csv", "a.csv.bin"] { scenarios.write_file("./{name}", trace) }
+    for arguments in [
+      "--format raw --rate 1000000 misnamed.csv",
+      "--rate 1000000 csv",
+      "--rate 1000000 a.csv.bin",
+    ] {
+      expect run_command(arguments) == CommandResult { stdout }
+    }
+
+    for arguments in ["", "-", "csv", "a.csv.bin"] {
+      expect run_command(arguments, input: bench_csv)
+        == CommandResult { exit_code: 2, stderr: "halfdecode: --rate is needed (see --help)\n" }
+    }
+  })
+}
+
+test "a line has the file's own time, from before the trigger to long after" with scenarios {
+  var lines: List<Text> = [
+    "\u{feff}# Exported",
+    "",
+    "Time[s], CH0, CH1",
+    "-1.000000000000000, 1, 0",
+  ]
+  for c in frame_changes(-416_666, 2, 0x3c00, first_clock: 0) {
+    lines.push("{in_seconds(c.time)}666666, {c.clock}, {c.data}")
+  }
+
+  for c in frame_changes(0, 0, 0xc000, first_clock: 0) {
+    lines.push("{in_seconds(c.time)}000000, {c.clock}, {c.data}")
+  }
+
+  lines.push("; much later")
+  for c in frame_changes(9_999_999_123_456_789, 1, 0x7bff, first_clock: 0) {
+    lines.push(" {in_seconds(c.time)}9 , {c.clock} , {c.data} ")
+  }
+
+  stdout = """
+    -0.000416667  shifted  0x3c00                1  ok
+    0.000000000  rising   0xc000               -2  ok
+    9999999.123456789  falling  0x7bff            65504  ok
+
+    """
+  with_tool(() => {
+    expect run_command("--format csv", input: lines.join("\r\n")) == CommandResult { stdout }
+  })
+}
+
+test "in CSV, a rest of the gap ends a frame, and one a nanosecond shorter doesn't" with scenarios {
+  input = "5.000000000,0,0\n"
+    + frame_rows(5_000_001_000, 0, 0x7e00)
+    + frame_rows(5_000_068_000, 0, 0x4d60)
+    + frame_rows(5_000_134_999, 0, 0x4d60)
+  stdout = """
+    5.000001000  rising   0x7e00                -  sensor fault: NaN
+    5.000068000  -        -                     -  broken: too many edges (96, not 48)
+
+    """
+  with_tool(() => {
+    expect run_command("--format csv --gap 20us", input) == CommandResult { exit_code: 1, stdout }
+  })
+}
+
+test "a CSV's channels go by position, and its dead data line is reported" with scenarios {
+  rows =
+    frame_changes(500_000_000, 0, 0x4d60).map(c => "{in_seconds(c.time)},0,3.3{c.data},{c.clock}\n")
+  with_tool(() => {
+    scenarios.write_file(
+      "LOOSE.CSV",
+      "Time [s],Channel 5,Volts,Channel 7\n0,0,,0\n" + rows.join(""),
+    )
+    expect run_command("--clock 2 --data 0 LOOSE.CSV") == CommandResult {
+      exit_code: 1,
+      stdout: zero_line("0.500000000"),
+      stderr: dead_data_message(0),
+    }
+  })
+}
+
+test "a CSV with no rows, or whose clock holds still, has no frames" with scenarios {
+  stderr = "halfdecode: no frames: the clock, on channel 0, never changes\n"
+  with_tool(
+    () => for input in ["", csv_header, "0,1,1", "0,1,0\n1,1,1\n"] {
+      expect run_command("--format csv", input) == CommandResult { exit_code: 1, stderr }
+    }
+  )
+}
+
+test "at a bad line, just the frames that a rest had ended have lines" with scenarios {
+  repeated_time =
+    "{csv_header}\n{warm_rows}{frame_rows(600_000, 1, 0x63e9)}0.0006470009,0,1\n0.002,0,1\n"
+  with_tool(() => {
+    expect run_command("--format csv", input: repeated_time) == CommandResult {
+      exit_code: 2,
+      stdout: warm_csv_line,
+      stderr: "halfdecode: line 100: the time must be later than the previous row's, in whole nanoseconds\n",
+    }
+
+    scenarios.write_file("cut.csv", csv_header + warm_rows + "0.000347000,0,1\n0.000600000,1")
+    expect run_command("cut.csv") == CommandResult {
+      exit_code: 2,
+      stdout: warm_csv_line,
+      stderr: "halfdecode: line 52: the first row has 3 fields, and this one has 2\n",
+    }
+  })
+}
+
+test "a bad line's own time doesn't end a rest, and its message is the only one" with scenarios {
+  with_tool(() => {
+    for (arguments, input, message) in [
+      ("", warm_rows + "1,0,x\n2,0,1", "line 50: channel 1 must be 0 or 1"),
+      ("", warm_rows + "1,0,1".pad_end(4097), "line 50: it has more than 4096 bytes"),
+      ("--data 2", bench_csv, "line 2: there's no field for channel 2"),
+      (
+        "",
+        "0,0,0\n1e-3,1,0",
+        "line 2: the time must be in seconds, such as -0.25, with 1 to 7 digits before any point",
+      ),
+    ] {
+      expect run_command("--format csv {arguments}", input)
+        == CommandResult { exit_code: 2, stderr: "halfdecode: {message}\n" }
+    }
   })
 }
