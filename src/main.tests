@@ -363,9 +363,9 @@ Pipe is Stdin {
 }
 
 // A scene's input can't fail, so this calls main directly.
-fn run_on(take pipe: Pipe) -> CommandResult {
+fn run_on(take pipe: Pipe, arguments: Str = "--rate 1000000") -> CommandResult {
   var env = FakeEnv.new(), stdout = FakeStdout.new(), log = FakeLog.new(), exit_code = 0
-  env.arguments = ["--rate", "1000000"]
+  env.arguments = arguments.words().map(word => "{word}")
   with Env = take env, Stdin = take pipe, Stdout, Console = edit stdout, Log = edit log {
     exit_code = main()
   }
@@ -645,4 +645,153 @@ test "a bad line's own time doesn't end a rest, and its message is the only one"
         == CommandResult { exit_code: 2, stderr: "halfdecode: {message}\n" }
     }
   })
+}
+
+// The first frame's rest is complete at its last row here, and the second's at the third's first.
+const live_csv = warm_rows
+  + "0.000346998,0,1\n"
+  + "0.000346999,0,1\r\n"
+  + frame_rows(600_000, 1, 0x63e9)
+  + frame_rows(1_000_000, 2, 0xc920)
+
+// The lines that are due once this much of `live_csv` has been read.
+fn live_lines(size: Size) -> Text {
+  ended = ["0.000346999,0,1\r\n", "0.001000000,1,0\n"].count(row => live_csv[..size].contains(row))
+  bench_lines.lines()[..ended].map(line => "{line}\n").join("")
+}
+
+test "a CSV's lines are the same wherever a read ends" {
+  for cut in 0..=live_csv.size {
+    pieces: List<List<u8>> = [live_csv.bytes[..cut], live_csv.bytes[cut..]]
+    expect run_on(Pipe { pieces }, "--format csv") == CommandResult { stdout: bench_lines }
+  }
+}
+
+test "after a failed read of a CSV, only its whole rows count" {
+  for cut in 0..=live_csv.size {
+    expect run_on(Pipe { pieces: [live_csv.bytes[..cut]], is_broken: true }, "--format csv")
+      == CommandResult {
+        exit_code: 2,
+        stdout: live_lines(cut),
+        stderr: `halfdecode: "standard input": access is denied`,
+      }
+  }
+}
+
+test "on a live pipe, a frame has its line once a whole row completes its rest" with scenarios {
+  with_tool(() => {
+    process = start_command("--format csv")
+    for sent in 1..=live_csv.size {
+      process.type_bytes(live_csv.bytes[sent - 1..sent])
+      expect process.wait_for_exit(1s) is none
+      expect process.stdout() == live_lines(sent)
+    }
+
+    // A bad line doesn't wait for more input either.
+    process.type_bytes("1,0,2\n")
+    expect process.wait_for_exit(1s) == 2
+    expect process.stdout() == live_lines(live_csv.size)
+  })
+}
+
+test "a reader that goes away during a CSV ends the tool with 141" with scenarios {
+  with_tool(() => {
+    scenarios.write_file("in.csv", bench_csv + "bad")
+    process = start_command("in.csv")
+    process.close_output()
+    expect process.wait_for_exit(1m) == 141
+    expect process.stderr() == ""
+  })
+}
+
+// A drawn capture, as CSV and as the raw trace that it stands for.
+data Capture {
+  options: Text,
+  rows: List<Text> = [],
+  samples: List<u8> = [],
+  row_ends: List<Size> = [],  // How many samples there are, up to and including each row's.
+}
+
+// The gap is 1,000 samples, and each rest is within two samples of that. Some rows change nothing,
+// the data is noise, and times have digits that are rounded away.
+fn draw_capture(bursts: [Burst], start: Int, edit rng: random.Rng) -> Capture {
+  clock_channel = rng.below(8)
+  data_channel = (clock_channel + 1 + rng.below(7)) % 8
+  clock_bit = u8(1) << clock_channel
+  var steps: List<(Int, Bool)> = [(0, false)]  // The wait before each row, and if it's an edge.
+  for burst in bursts {
+    for edge in 0..burst.edge_count() {
+      wait = if edge == 0 { 998 + Int(burst.rest) % 5 } else { 1 + rng.below(4) }
+      early = rng.below(min(wait, 3))
+      if early > 0 {
+        steps.extend([(wait - early, false), (early, true)])
+      } else {
+        steps.push((wait, true))
+      }
+    }
+  }
+
+  var capture = Capture { options: "--gap 1us --clock {clock_channel} --data {data_channel}" }
+  for (wait, is_edge) in steps {
+    held = capture.samples.last() else u8(rng.below(256))
+    sample = (u8(rng.below(256)) & ~clock_bit) | ((if is_edge { ~held } else { held }) & clock_bit)
+    capture.samples.grow_by(max(wait - 1, 0), held)
+
+    time = start + capture.samples.size
+    text = if time < 0 { "-" + in_seconds(-time - 1) + "5" } else { in_seconds(time) + "5" }
+    levels = List.filled_by(8, channel => "{(sample >> channel) & 1}")
+    capture.rows.push("{text},{levels.join(",")}\n")
+    capture.samples.push(sample)
+    capture.row_ends.push(capture.samples.size)
+  }
+
+  capture
+}
+
+// Moves the times in a raw trace's listing.
+fn moved_by(start: Int, listing: Str) -> Text {
+  listing.lines()
+    .map(line => {
+      nanoseconds = line[..11].replace(".", "").to_int() else panic("a line begins with its time")
+      "{in_seconds(start + nanoseconds)}{line[11..]}\n"
+    })
+    .join("")
+}
+
+test "a CSV gives what its raw trace does, with the times moved" (
+  bursts: [Burst],
+  start: i32,
+  seed: u64,
+) {
+  var rng = random.new(seed)
+  capture = draw_capture(bursts, start, edit rng)
+  raw = run_on(Pipe { pieces: [capture.samples] }, "--rate 1000000000 {capture.options}")
+  pieces = capture.rows.join("").bytes.chunks(1 + rng.below(5000)).map(piece => copy piece)
+  expect run_on(Pipe { pieces }, "--format csv {capture.options}")
+    == CommandResult { ..raw, stdout: moved_by(start, raw.stdout) }
+}
+
+test "a bad line stops a CSV as a failed read stops its raw trace" (
+  bursts: [Burst],
+  start: i32,
+  seed: u64,
+) {
+  var rng = random.new(seed)
+  capture = draw_capture(bursts, start, edit rng)
+  good = 1 + rng.below(capture.rows.size)
+  bad_lines: List<Text> = [
+    capture.rows[good - 1],
+    "9,0,0\n",
+    "9{",x".repeat(8)}\n",
+    "9e0{",0".repeat(8)}\n",
+    "#".repeat(4097 + rng.below(8)),
+  ]
+
+  file = capture.rows[..good].join("") + bad_lines[rng.below(5)] + capture.rows[good..].join("")
+  outcome = run_on(Pipe { pieces: [file.bytes] }, "--format csv {capture.options}")
+  cut_trace = Pipe { pieces: [capture.samples[..capture.row_ends[good - 1]]], is_broken: true }
+  raw = run_on(cut_trace, "--rate 1000000000 {capture.options}")
+  expect outcome.exit_code == 2 and outcome.stdout == moved_by(start, raw.stdout)
+  expect outcome.stderr.starts_with("halfdecode: line {good + 1}: ")
+    and not outcome.stderr.has('\n')
 }
