@@ -60,7 +60,7 @@
 - Lines end in LF or CRLF, and the last needs no ending. A CR that no LF follows is an ordinary byte,
   even at the end of the file.
 - A line with over 4,096 bytes before its ending is bad, even if it's a comment or the header. Its
-  spaces count, and the byte order mark doesn't. One that never ends is refused without waiting.
+  spaces count, and the byte order mark doesn't. One that's far too long isn't read to its end.
 - One UTF-8 byte order mark at the start is ignored, and so are spaces around lines and fields. A tab
   isn't a space.
 - Empty lines are skipped, and so are those that begin with `#` or `;`. The first remaining line is a

@@ -14,13 +14,14 @@ It prints a line for each frame, with its time in seconds, clock mode, raw bits,
     0.001800000  -        -                     -  broken: too few edges (46, not 48)
     0.002200000  shifted  0x4d68           21.625  ok
 
-Export the trace as raw binary, with a byte for each sample, in which bit N is channel N. Name the
-file, or pipe it in. It's read a piece at a time, so it needn't fit in memory. A file that
-grows meanwhile is read only as far as it had got at the start, so pipe in a live capture.
+Export the trace as raw binary, with a byte for each sample, in which bit N is channel N, or as
+[CSV](#csv). Name the file, or pipe it in. It's read a piece at a time, so it needn't fit in memory. A
+file that grows meanwhile is read only as far as it had got at the start, so pipe in a live capture.
 
 | Option | Meaning | Default |
 |-|-|-|
-| `--rate HZ` | Samples per second | Required |
+| `--format FORMAT` | `raw` or `csv` | `csv` if the file's name ends in `.csv`, in any letter case, and otherwise `raw` |
+| `--rate HZ` | Samples per second | Required for raw, and refused for CSV |
 | `--clock N` | The clock's channel, from 0 to 7 | 0 |
 | `--data N` | The data's channel, from 0 to 7 | 1 |
 | `--gap TIME` | How long the clock has to rest to end a frame, in whole microseconds, such as `20us` or `2ms` | `100us` |
@@ -29,9 +30,48 @@ The gap has to be longer than half a clock period and shorter than the rest betw
 at least a sample. If it's too short, frames have too few edges, and if it's too long, too many.
 
 The exit code is 0 if there's a frame, every frame is ok and the data line changes somewhere in the
-trace, and otherwise 1. It's 2 for a wrong option or a trace that can't be read, 3 if the output
-can't be written, and 141 if the output's reader goes away, as after `| head`. If a read fails
-partway, the frames that had ended keep their lines. `--help` gives 0, or 3 or 141 in the same way.
+trace, and otherwise 1. It's 2 for a wrong option, a trace that can't be read or a bad line of CSV, 3
+if the output can't be written, and 141 if the output's reader goes away, as after `| head`. If a read
+fails partway, the frames that had ended keep their lines. `--help` gives 0, or 3 or 141 in the same
+way.
+
+## CSV
+
+Many analyzers export a row for each change, with its time in seconds and then the channels' levels.
+examples/bench.csv has the capture above in that form, with its trigger after the first frame. It begins:
+
+    Time [s],Channel 0,Channel 1
+    -0.000400000,0,0
+    -0.000200000,1,0
+
+Decode it with:
+
+    tmp/halfdecode examples/bench.csv
+
+Each line has the file's own time, as on the analyzer's screen:
+
+    -0.000200000  rising   0x4d60             21.5  ok
+    0.000200000  falling  0x63e9           1012.5  ok
+    0.000600000  shifted  0xc920           -10.25  ok
+    0.001000000  rising   0x7e00                -  sensor fault: NaN
+    0.001400000  -        -                     -  broken: too few edges (46, not 48)
+    0.001800000  shifted  0x4d68           21.625  ok
+
+To pipe CSV in, give `--format csv`. The rows stand for a raw trace of a billion samples a second, from
+the first row to the last, so the rest of this page applies to them too. The limits are:
+
+- Channels go by position, whatever the header calls them. The field after the time is channel 0.
+- Exponents, dates and other separators aren't read, and nor is quoting. A time has up to seven digits
+  before its point, is rounded down to the nanosecond, and must then be later than the one before.
+- The clock and the data must be `0` or `1`, and every row must have as many fields as the first.
+- A line may have up to 4,096 bytes.
+- The first line that isn't empty or a comment (`#` or `;`) is taken for a header, unless it begins with
+  a digit or a minus sign. So with no header, a first row such as `.5,0,0` is ignored.
+
+A bad line stops the tool, with exit code 2 and a message such as this one. The frames that a rest had
+ended by the last good row keep their lines. NOTES.md has the exact rules.
+
+    halfdecode: line 7: channel 1 must be 0 or 1
 
 ## A dead data line
 

@@ -32,9 +32,13 @@ def frame(mode, word):
     return ON_RISING[mode] + high[word >> 8] + low[word & 255]
 
 
-def check(line, start, mode, word):
+def seconds(nanoseconds):
+    return "-" * (nanoseconds < 0) + "%d.%09d" % divmod(abs(nanoseconds), 10**9)
+
+
+def check(line, start, mode, word, rate=RATE):
     time, mode_name, bits, value, fault = line.split(maxsplit=4)
-    assert time == "%d.%09d" % divmod(start * 10**9 // RATE, 10**9), line
+    assert time == seconds(start * 10**9 // rate), line
     assert (mode_name, bits) == (MODES[mode], f"0x{word:04x}"), line
     (expected,) = struct.unpack(">e", word.to_bytes(2, "big"))
     if math.isnan(expected):
@@ -85,6 +89,24 @@ def a_file_that_shrinks_while_it_is_read():
         check(line.rstrip(), word * (len(REST) + 48) + len(REST), 1, word)
 
 
+def every_word_in_a_csv_that_spans_the_longest_time():
+    # Five minutes pass between frames, and the first and last rows have the most extreme times.
+    sent = [((word - 0x8000) * 305_123_456_789, word % 3, word) for word in range(1 << 16)]
+    with open("trace.csv", "w") as trace:
+        trace.write("Time [s],Channel 0,Channel 1\n-9999999.9999999999,0,0\n")
+        for start, mode, word in sent:
+            for edge, sample in enumerate(frame(mode, word)):
+                trace.write(f"{seconds(start + edge)},{sample & 1},{sample >> 1}\n")
+        trace.write("9999999.9999999999,1,0")
+    run = subprocess.run([os.environ["PROGRAM"], "trace.csv"], capture_output=True, text=True)
+    *lines, last = run.stdout.splitlines()
+    assert (run.returncode, run.stderr, len(lines)) == (1, "", len(sent)), run.stderr
+    for line, (start, mode, word) in zip(lines, sent):
+        check(line, start, mode, word, rate=10**9)
+    assert last.startswith("9999999.999999999  - ") and last.endswith("(1, not 48)"), last
+
+
 every_word_in_every_mode()
+every_word_in_a_csv_that_spans_the_longest_time()
 a_file_that_shrinks_while_it_is_read()
 more_samples_than_32_bits_can_count()

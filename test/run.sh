@@ -42,6 +42,29 @@ diff - out <<'END'
 halfdecode: the data, on channel 5, never changes
 END
 
+# The same capture as CSV, with its trigger after the first frame, as README.md shows.
+csv="$(dirname "$0")/../examples/bench.csv"
+expect_exit 1 "$PROGRAM" "$csv"
+diff - out <<'END'
+-0.000200000  rising   0x4d60             21.5  ok
+0.000200000  falling  0x63e9           1012.5  ok
+0.000600000  shifted  0xc920           -10.25  ok
+0.001000000  rising   0x7e00                -  sensor fault: NaN
+0.001400000  -        -                     -  broken: too few edges (46, not 48)
+0.001800000  shifted  0x4d68           21.625  ok
+END
+
+# The message about a bad line comes after the frames' lines.
+sed '100s/,/;/' "$csv" | expect_exit 2 sh -c '"$0" --format csv 2>&1' "$PROGRAM"
+diff - out <<'END'
+-0.000200000  rising   0x4d60             21.5  ok
+halfdecode: line 100: the first row has 3 fields, and this one has 2
+END
+
+# A line that never ends isn't read to its end.
+expect_exit 2 "$PROGRAM" --format csv < /dev/zero
+echo 'halfdecode: line 1: it has more than 4096 bytes' | diff - err
+
 expect_exit 2 "$PROGRAM" --rate 1000000 missing
 expect_text err 'no such file or folder'
 
@@ -50,6 +73,9 @@ expect_text out usage
 
 if [ -w /dev/full ]; then
   expect_exit 3 sh -c '"$0" --rate 1000000 "$1" > /dev/full' "$PROGRAM" "$sample"
+  expect_text err 'the output is incomplete'
+
+  expect_exit 3 sh -c '"$0" "$1" > /dev/full' "$PROGRAM" "$csv"
   expect_text err 'the output is incomplete'
 
   # A failed write isn't blamed on a dead data line.
