@@ -1,5 +1,77 @@
 // What a CSV export means, byte for byte. Only claims use this, and it calls none of the code that
 // they check.
+import ./csv_row { Row }
+import ./scanner { Channel, Setup }
+import ./timing { Timestamp }
+
+// What a file's lines come to, as far as the first bad one.
+pub spec data Table {
+  rows: [Row],
+  line_count: Int,
+  is_past_header: Bool,
+  field_count: Int?,  // The first row's.
+  is_bad: Bool,       // Whether the last line that was counted is bad.
+}
+
+pub spec fn table_of(file: [u8], setup: Setup) -> Table {
+  decreases file.size
+
+  if file.is_empty() {
+    return Table {
+      rows: [],
+      line_count: 0,
+      is_past_header: false,
+      field_count: none,
+      is_bad: false,
+    }
+  }
+
+  start = last_line_start(file)
+  earlier = table_of(file[..start], setup)
+  if earlier.is_bad { earlier } else { with_line(earlier, file[start..], setup) }
+}
+
+// A line includes its ending, if it has one.
+pub spec fn last_line_start(file: [u8]) -> Int {
+  if file.size > 0 and file[..file.size - 1].find_last('\n') is some(at) { at + 1 } else { 0 }
+}
+
+pub spec fn with_line(earlier: Table, bytes: [u8], setup: Setup) -> Table {
+  counted = Table { ..earlier, line_count: earlier.line_count + 1 }
+  body = body_of(bytes, earlier.line_count == 0)
+  if body.size > 4096 { return Table { ..counted, is_bad: true } }
+
+  line = body.trim_chars(" ")
+  if line.is_empty() or line[0] == '#' or line[0] == ';' { return counted }
+
+  past_header = Table { ..counted, is_past_header: true }
+  if not (earlier.is_past_header or '0' <= line[0] <= '9' or line[0] == '-') { return past_header }
+
+  field_count = earlier.field_count else line.parts(',').size
+  row = row_in(line, setup, field_count, earlier.rows.last()?.time)
+    else return Table { ..past_header, is_bad: true }
+  Table { ..past_header, rows: earlier.rows + [row], field_count }
+}
+
+// A line without its ending, or the file's byte order mark.
+pub spec fn body_of(line: [u8], is_first: Bool) -> [u8] {
+  rest = if is_first and line.starts_with([0xef, 0xbb, 0xbf]) { line[3..] } else { line }
+  rest[..rest.size - if rest.ends_with("\r\n") { 2 } else if rest.ends_with("\n") { 1 } else { 0 }]
+}
+
+// The row that a line spells, or none if it breaks a rule.
+pub spec fn row_in(line: [u8], setup: Setup, field_count: Int, previous: Timestamp?) -> Row? {
+  fields = line.parts(',')
+  if fields.size != field_count { return none }
+  time = try Timestamp.of(try time_in(fields[0].trim_chars(" ")))
+  if previous is some(earlier) and time <= earlier { return none }
+  Row { time, sample: (try bit_in(fields, setup.clock)) | (try bit_in(fields, setup.data)) }
+}
+
+pub spec fn bit_in(fields: [[u8]], channel: Channel) -> u8? {
+  level = (try fields.get(1 + channel)).trim_chars(" ")
+  if level == "0" { 0 } else if level == "1" { u8(1) << channel } else { none }
+}
 
 // The time that a field spells, as an exact fraction that's then rounded down to the nanosecond.
 pub spec fn time_in(field: [u8]) -> Int? {
@@ -15,4 +87,77 @@ pub spec fn time_in(field: [u8]) -> Int? {
 
 pub spec fn is_digits(text: [u8]) -> Bool {
   text.size >= 1 and every byte in text { '0' <= byte <= '9' }
+}
+
+pub spec fn is_whole_lines(text: [u8]) -> Bool { text.is_empty() or text[text.size - 1] == '\n' }
+
+// Whether some text is one line, or the start of one.
+pub spec fn is_one_line(text: [u8]) -> Bool {
+  text.size > 0 and every at in 0..text.size - 1 { text[at] != '\n' }
+}
+
+pub proof fn one_more_line(text: [u8], line: [u8], setup: Setup) {
+  require is_whole_lines(text) and is_one_line(line)
+
+  spec earlier = table_of(text, setup)
+  claim last_line_start(text + line) == text.size
+  claim table_of(text + line, setup)
+    == if earlier.is_bad { earlier } else { with_line(earlier, line, setup) }
+
+  prove (text + line)[..text.size] == text and (text + line)[text.size..] == line
+}
+
+// Whether a file's first text has a bad line whatever follows it, since that line has ended, or is
+// too long even for one with a byte order mark and a CR.
+pub spec fn is_beyond_repair(text: [u8], setup: Setup) -> Bool {
+  table_of(text, setup).is_bad
+    and (is_whole_lines(text) or text.size - last_line_start(text) > 4100)
+}
+
+// Nothing after a bad line counts.
+pub proof fn a_bad_line_is_final(text: [u8], file: [u8], setup: Setup) {
+  require text.is_prefix_of(file) and is_beyond_repair(text, setup)
+  decreases file.size
+
+  claim table_of(file, setup) == table_of(text, setup)
+
+  spec start = last_line_start(file)
+  if start >= text.size {
+    a_bad_line_is_final(text, file[..start], setup)
+  } else if text.size < file.size {
+    prove every at in start..file.size - 1 { file[at] != '\n' }
+    prove last_line_start(text) == start
+    prove text[..start] == file[..start]
+  }
+}
+
+// Every line is counted, until one is bad.
+proof fn lines_are_counted(text: [u8], setup: Setup) {
+  require is_whole_lines(text) and not table_of(text, setup).is_bad
+  decreases text.size
+
+  claim table_of(text, setup).line_count == text.count(byte => byte == '\n')
+
+  if text.size > 0 {
+    spec start = last_line_start(text)
+    lines_are_counted(text[..start], setup)
+    prove every at in start..text.size - 1 { text[at] != '\n' }
+    prove text[start..text.size - 1].count(byte => byte == '\n') == 0
+  }
+}
+
+// What must never go wrong for someone whose file has a bad line. Whatever is in it or after it,
+// the rows are those of the good lines before it, and its number is the next after theirs.
+pub proof fn a_bad_line_adds_nothing(good: [u8], bad: [u8], rest: [u8], setup: Setup) {
+  require is_whole_lines(good) and not table_of(good, setup).is_bad
+  require is_one_line(bad) and table_of(good + bad, setup).is_bad
+  require is_whole_lines(bad) or rest.is_empty()
+
+  spec table = table_of(good + bad + rest, setup)
+  claim table.is_bad and table.rows == table_of(good, setup).rows
+  claim table.line_count == good.count(byte => byte == '\n') + 1
+
+  lines_are_counted(good, setup)
+  one_more_line(good, bad, setup)
+  if rest.size > 0 { a_bad_line_is_final(good + bad, good + bad + rest, setup) }
 }

@@ -1,4 +1,5 @@
 // Reads one row of a CSV export: a time, and then a field for each channel.
+import ./csv_format { bit_in, row_in }
 import ./csv_time { parse_time }
 import ./scanner { Channel, Setup }
 import ./timing { Timestamp }
@@ -33,10 +34,17 @@ Problem is Shown {
   }
 }
 
-pub fn count_fields(line: [u8]) -> Int { line.split(',').count() }
+pub fn count_fields(line: [u8]) -> Int {
+  claim result == line.parts(',').size
+
+  line.split(',').count()
+}
 
 // Reads a row that must have this many fields, and come after the previous row's time.
 pub fn parse_row(line: [u8], setup: Setup, field_count: Int, previous: Timestamp?) -> Row {
+  claim succeeds == (row_in(line, setup, field_count, previous) is not none)
+  claim if succeeds { result == row_in(line, setup, field_count, previous) }
+
   found = count_fields(line)
   if found != field_count { fail Problem.wrong_field_count(found, field_count) }
 
@@ -48,6 +56,9 @@ pub fn parse_row(line: [u8], setup: Setup, field_count: Int, previous: Timestamp
 
 // Returns a channel's level, in its place in a sample.
 fn channel_bit(line: [u8], channel: Channel) -> u8 {
+  claim succeeds == (bit_in(line.parts(','), channel) is not none)
+  claim if succeeds { result == bit_in(line.parts(','), channel) }
+
   field = line.split(',').get(channel + 1) else fail Problem.missing_channel(channel)
   match field.trim_chars(" ") {
     ['0'] => 0
