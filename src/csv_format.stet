@@ -2,7 +2,7 @@
 // they check.
 import ./csv_row { Row }
 import ./scanner { Channel, Setup }
-import ./timing { Timestamp }
+import ./timing { Timebase, Timestamp }
 
 // What a file's lines come to, as far as the first bad one.
 pub spec data Table {
@@ -15,6 +15,7 @@ pub spec data Table {
 
 pub spec fn table_of(file: [u8], setup: Setup) -> Table {
   decreases file.size
+  claim is_in_order(result.rows)
 
   if file.is_empty() {
     return Table {
@@ -87,6 +88,42 @@ pub spec fn time_in(field: [u8]) -> Int? {
 
 pub spec fn is_digits(text: [u8]) -> Bool {
   text.size >= 1 and every byte in text { '0' <= byte <= '9' }
+}
+
+pub spec fn is_in_order(rows: [Row]) -> Bool {
+  every n in 1..rows.size { rows[n - 1].time < rows[n].time }
+}
+
+// The raw trace that rows stand for, which has a sample for each nanosecond.
+pub spec fn trace_of(rows: [Row]) -> [u8] {
+  last = rows.last() else return []
+  earlier = rows[..rows.size - 1]
+  held = earlier.last() else return [last.sample]
+  trace_of(earlier) + repeated_byte(held.sample, last.time - held.time - 1) + [last.sample]
+}
+
+// That trace's times are moved by the first row's.
+pub spec fn timebase_of(rows: [Row]) -> Timebase { :nanoseconds_from(rows.first()?.time else 0) }
+
+// The trace runs from the first row to the last, and each row's levels hold from its own time until
+// the next row's.
+pub proof fn levels_hold(rows: [Row]) {
+  require rows.size > 0 and is_in_order(rows)
+  decreases rows.size
+
+  spec start = rows[0].time
+  spec trace = trace_of(rows)
+  claim trace.size == rows[rows.size - 1].time - start + 1
+  claim trace.last() == rows[rows.size - 1].sample
+  claim every n in 1..rows.size {
+    every at in 0..trace.size {
+      if rows[n - 1].time <= start + at < rows[n].time { trace[at] == rows[n - 1].sample }
+    }
+  }
+
+  claim every row in rows { start <= row.time < start + trace.size }
+
+  if rows.size > 1 { levels_hold(rows[..rows.size - 1]) }
 }
 
 pub spec fn is_whole_lines(text: [u8]) -> Bool { text.is_empty() or text[text.size - 1] == '\n' }

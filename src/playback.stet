@@ -1,29 +1,67 @@
 // Scans the raw trace that a CSV file's rows stand for, without making that trace.
+import ./csv_format { is_in_order, levels_hold, timebase_of, trace_of }
 import ./csv_row { Row }
 import ./frame { Frame }
 import ./levels { Levels }
 import ./scanner { Scanner, Setup }
 import ./timing { Timebase, Timestamp }
+import ./waveform { ended_bursts_in, records_all }
 
 pub type Player {
   pub readonly scanner: Scanner,
   pub readonly data_levels: Levels = Levels {},
-  start: Timestamp? = none,  // The first row's time.
+  start: Timestamp? = none,                                    // The first row's time.
+  pub readonly played: ProofOnly<List<Row>> = proof_only([]),  // The rows so far.
 }
+  claim is_in_order(@played) and @start == @played.first()?.time
+  claim @scanner.seen == trace_of(@played)
+  claim records_all(@scanner.returned, ended_bursts_in(@scanner.seen, @scanner.setup))
+  claim @data_levels.has_been_low
+    == any sample in @scanner.seen { not has_bit(sample, @scanner.setup.data) }
+  claim @data_levels.has_been_high
+    == any sample in @scanner.seen { has_bit(sample, @scanner.setup.data) }
 
-pub fn Player.new(setup: Setup) -> Player { Player { scanner: Scanner.new(setup) } }
+pub fn Player.new(setup: Setup) -> Player {
+  claim result.scanner.setup == setup
+    and result.scanner.returned.is_empty()
+    and result.played.is_empty()
+
+  Player { scanner: Scanner.new(setup) }
+}
 
 // Scans as far as the last of these rows, and returns the frames that a rest has now ended.
 pub fn Player.play(edit self, rows: [Row]) -> List<Frame> {
+  proved require is_in_order(@played + rows)
+  claim @scanner.setup == old @scanner.setup and @played == old @played + rows
+  claim @scanner.returned == old @scanner.returned + result
+
   var frames = List<Frame>()
-  for row in rows {
-    if @start is some(start) { @scanner.hold_until(row.time - start) } else { @start = row.time }
-    frames.append(@scanner.scan([row.sample]))
-    @data_levels.add([row.sample], @scanner.setup.data)
+  for n, row in rows {
+    invariant @scanner.setup == old @scanner.setup and @played == old @played + rows[..n]
+    invariant @scanner.returned == old @scanner.returned + frames
+
+    prove is_in_order(@played + [row])
+    frames.append(@play_row(row))
   }
 
   frames
 }
 
+fn Player.play_row(edit self, row: Row) -> List<Frame> {
+  proved require is_in_order(@played + [row])
+  claim @scanner.setup == old @scanner.setup and @played == old @played + [row]
+  claim @scanner.returned == old @scanner.returned + result
+
+  proof if @played.size > 0 { levels_hold(@played) }
+  if @start is some(start) { @scanner.hold_until(row.time - start) } else { @start = row.time }
+  @data_levels.add([row.sample], @scanner.setup.data)
+  @played = proof_only(@played + [row])
+  @scanner.scan([row.sample])
+}
+
 // Before the first row there are no frames, so any start will do.
-pub fn Player.timebase(self) -> Timebase { :nanoseconds_from(@start else 0) }
+pub fn Player.timebase(self) -> Timebase {
+  claim result == timebase_of(@played)
+
+  :nanoseconds_from(@start else 0)
+}

@@ -6,7 +6,9 @@ part batched_scan, scan_proof
 
 import masks
 import ./frame { Frame }
-import ./waveform { ClockEdge, bursts_in, ended_bursts_in, last_edge, records, records_all }
+import ./waveform {
+  ClockEdge, bursts_in, ended_bursts_in, holding_adds_no_edge, last_edge, records, records_all,
+}
 
 const max_samples = 1 << 56  // The most that a Size can count, which is two years at a gigahertz.
 
@@ -61,8 +63,13 @@ pub fn Scanner.scan(edit self, samples: [u8]) -> List<Frame> {
 // Jumps ahead to a later sample, as if the last one had been repeated until then. That adds no
 // edge, and the next scan returns any frame that this rest has ended.
 pub fn Scanner.hold_until(edit self, position: Size) {
-  require position >= @position
+  proved require 1 <= @seen.size <= position
+  claim @setup == old @setup and @returned == old @returned
+  claim @seen
+    == old @seen + repeated_byte((old @seen)[(old @seen).size - 1], position - (old @seen).size)
 
+  proof holding_adds_no_edge(@seen, position - @position, @setup)
+  @seen = proof_only(@seen + repeated_byte(@seen[@position - 1], position - @position))
   @position = position
 }
 

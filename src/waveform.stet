@@ -61,6 +61,17 @@ pub proof fn ended_bursts_stay(trace: [u8], size: Int, setup: Setup) {
   if size < trace.size { ended_bursts_stay(trace[..trace.size - 1], size, setup) }
 }
 
+// Repeating a trace's last sample adds no edge.
+pub proof fn holding_adds_no_edge(trace: [u8], count: Int, setup: Setup) {
+  require trace.size > 0 and count >= 0
+  decreases count
+
+  claim bursts_in(trace + repeated_byte(trace[trace.size - 1], count), setup)
+    == bursts_in(trace, setup)
+
+  if count > 0 { holding_adds_no_edge(trace, count - 1, setup) }
+}
+
 // Whether each burst has exactly one frame, in order.
 pub spec fn records_all(frames: [Frame], bursts: [[ClockEdge]]) -> Bool {
   frames.size == bursts.size and every n in 0..frames.size { records(frames[n], bursts[n]) }
