@@ -198,3 +198,16 @@ pub proof fn a_bad_line_adds_nothing(good: [u8], bad: [u8], rest: [u8], setup: S
   one_more_line(good, bad, setup)
   if rest.size > 0 { a_bad_line_is_final(good + bad, good + bad + rest, setup) }
 }
+
+// Later lines only add rows, and so only add samples.
+pub proof fn earlier_samples_stay(text: [u8], file: [u8], setup: Setup) {
+  require text.is_prefix_of(file) and is_whole_lines(text)
+  decreases file.size
+
+  claim table_of(text, setup).rows.is_prefix_of(table_of(file, setup).rows)
+  claim trace_of(table_of(text, setup).rows).is_prefix_of(trace_of(table_of(file, setup).rows))
+
+  if text.size < file.size {
+    earlier_samples_stay(text, file[..last_line_start(file)], setup)
+  }
+}

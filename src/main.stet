@@ -6,7 +6,11 @@ must only panic explicitly
 import cli
 import io
 import system
+import ./csv_format {
+  a_bad_line_is_final, is_beyond_repair, is_whole_lines, table_of, timebase_of, trace_of,
+}
 import ./csv_parser { BadLine, Parser }
+import ./csv_row { Row }
 import ./levels { Levels }
 import ./listing { faults_in, is_clean, listing_of }
 import ./playback { Player }
@@ -58,6 +62,8 @@ fn format_of(options: Options) -> Format {
 
 // Returns the rate of the raw trace, or of the one that a CSV's rows stand for.
 fn rate_for(options: Options) -> Rate {
+  claim succeeds == ((options.rate is none) == (format_of(options) is :csv))
+
   match (format_of(options), options.rate) {
     (:raw, some(rate)) => rate
     (:raw, none) => fail cli.invalid(program, "--rate is needed")
@@ -173,28 +179,150 @@ fn decode_raw(edit input: io.Reader, setup: Setup, timebase: Timebase) -> Summar
   Summary { tally, has_data_changed: data_levels.has_changed() }
 }
 
+// The lines of the frames that a rest has ended by the last of these rows.
+spec fn ended_listing_of(rows: [Row], setup: Setup) -> [u8] {
+  listing_of(ended_bursts_in(trace_of(rows), setup), timebase_of(rows))
+}
+
 // Does the same for a CSV export, and stops at a bad line as it does at a failed read.
 fn decode_csv(edit input: io.Reader, setup: Setup) -> Summary {
+  proved require input.position() == 0 and input.end == system.no_limit
+  proved require input.buffered().is_empty()
+  claim never uses files except [files.read]
+  claim never uses programs
+
+  // The file has no bad line, and the output is the listing of the raw trace that it stands for.
+  claim every file: List<u8> {
+    if succeeds and io.holds(old input.name, file) {
+      table = table_of(file, setup)
+      trace = trace_of(table.rows)
+      not table.is_bad
+        and io.printed() == listing_of(bursts_in(trace, setup), timebase_of(table.rows))
+        and result.tally.frames == bursts_in(trace, setup).size
+        and result.tally.faults == faults_in(bursts_in(trace, setup))
+        and result.has_data_changed == data_changes_in(trace, setup)
+    }
+  }
+
+  // Or the line that it names is the file's first bad one, and only the rows before it count.
+  claim every file: List<u8> {
+    if fails BadLine(bad) and io.holds(old input.name, file) {
+      table = table_of(file, setup)
+      table.is_bad
+        and bad.number == table.line_count
+        and io.printed() == ended_listing_of(table.rows, setup)
+    }
+  }
+
+  // No line waits for more input. Each read asks for one more byte of an unfinished line, which is
+  // all that's kept, and by then every frame that the whole lines have ended has its line.
+  claim before io.Reader.fill(reader, wanted) {
+    wanted == reader.buffered().size + 1
+      and not reader.buffered().has('\n')
+      and reader.buffered().size <= 4100
+      and every file: List<u8> {
+        if io.holds(reader.name, file) {
+          reader.position() <= file.size
+            and is_whole_lines(file[..reader.position()])
+            and not table_of(file[..reader.position()], setup).is_bad
+            and io.printed()
+              == ended_listing_of(table_of(file[..reader.position()], setup).rows, setup)
+        }
+      }
+  }
+
+  // A failed read adds no more.
+  claim every file: List<u8> {
+    if fails Unreadable and io.holds(old input.name, file) {
+      input.position() <= file.size
+        and io.printed() == ended_listing_of(table_of(file[..input.position()], setup).rows, setup)
+    }
+  }
+
+  // Otherwise it gives up only when a read or a write does, and it hides no failed write.
+  claim if fails Unreadable(_) { io.Reader.fill failed _ }
+  claim if fails io.Error(_) { io.write_stdout failed _ }
+  claim if io.write_stdout failed _ { fails io.Error(_) }
+
   var parser = Parser.new(setup), player = Player.new(setup), tally = Tally {}
   loop {
+    invariant input.name == old input.name and input.end == system.no_limit
+    invariant not input.buffered().has('\n') and input.buffered().size <= 4100
+    invariant parser.setup == setup and parser.bad_line is none
+    invariant is_whole_lines(parser.used) and input.position() == parser.used.size
+    invariant every file: List<u8> {
+      if io.holds(input.name, file) { parser.used.is_prefix_of(file) }
+    }
+
+    invariant player.scanner.setup == setup and player.played == table_of(parser.used, setup).rows
+    invariant io.printed() == lines_of(player.scanner.returned, timebase_of(player.played))
+    invariant tally.frames == player.scanner.returned.size
+    invariant tally.faults == faults_among(player.scanner.returned)
+
+    proof lines_are_the_listing(player)
+
     // A line stays in the buffer until it's whole.
     unfinished = input.buffered().size
     size = input.fill(unfinished + 1) catch cause { fail Unreadable { cause } }
     is_end = size == unfinished
+    spec text = parser.used + input.buffered()
+    prove every file: List<u8> {
+      if io.holds(input.name, file) {
+        text.is_prefix_of(file) and if is_end { text == file }
+      }
+    }
+
     parsed = parser.parse(input.buffered(), is_end)
     input.skip(parsed.size)
+    prove parser.used.is_prefix_of(text)
 
+    spec earlier = player
     frames = player.play(parsed.rows)
+    prove earlier.scanner.returned.is_empty()
+      or timebase_of(earlier.played) == timebase_of(player.played)
     print(tally.lines_for(frames, player.timebase()))
-    if parser.bad_line is some(bad_line) { fail bad_line }
+    prove io.printed() == lines_of(player.scanner.returned, timebase_of(player.played))
+    if parser.bad_line is some(bad_line) {
+      proof lines_are_the_listing(player)
+      prove every file: List<u8> {
+        if io.holds(input.name, file) { table_of(file, setup) == table_of(parser.used, setup) }
+      } by {
+        if parser.used.is_prefix_of(file) and is_beyond_repair(parser.used, setup) {
+          a_bad_line_is_final(parser.used, file, setup)
+        }
+      }
+
+      fail bad_line
+    }
+
     if is_end { break }
   }
 
-  if player.scanner.last_frame() is some(frame) {
-    print(tally.lines_for([frame], player.timebase()))
+  prove every file: List<u8> {
+    if io.holds(input.name, file) { parser.used == file }
   }
 
+  last = player.scanner.last_frame()
+  if last is some(frame) { print(tally.lines_for([frame], player.timebase())) }
+  proof frames_give_the_listing(
+    followed_by(player.scanner.returned, last),
+    bursts_in(player.scanner.seen, setup),
+    timebase_of(player.played),
+  )
+  spec rows = table_of(parser.used, setup).rows
+  prove io.printed() == lines_of(followed_by(player.scanner.returned, last), timebase_of(rows))
+  prove io.printed() == listing_of(bursts_in(trace_of(rows), setup), timebase_of(rows))
+  prove tally.faults == faults_among(followed_by(player.scanner.returned, last))
+  prove tally.faults == faults_in(bursts_in(trace_of(rows), setup))
   Summary { tally, has_data_changed: player.data_levels.has_changed() }
+}
+
+proof fn lines_are_the_listing(player: Player) {
+  spec scanner = player.scanner
+  spec timebase = timebase_of(player.played)
+  claim lines_of(scanner.returned, timebase) == ended_listing_of(player.played, scanner.setup)
+
+  frames_give_the_listing(scanner.returned, ended_bursts_in(scanner.seen, scanner.setup), timebase)
 }
 
 // A proof can't follow a loop's output through `io.with_stdout`, and this needs no buffer, since
@@ -228,14 +356,24 @@ fn explain(stop: cli.Error) -> u8 {
 fn main() -> u8 {
   claim never uses files except [files.read]
   claim never uses programs
-  claim decode_raw.calls.size <= 1
+  claim decode_raw.calls.size + decode_csv.calls.size <= 1
 
   // The trace is decoded as the options say.
   claim before decode_raw(input, setup, timebase) {
     any cli.read<Options>(_, _, _, _, _) returned options {
-      options.rate is some(rate)
+      format_of(options) is :raw
+        and options.rate is some(rate)
         and is_setup_for(options, rate, setup)
         and timebase == :from_zero(rate)
+        and if options.trace?.path() is some(path) { input.name == path.display() }
+    }
+  }
+
+  claim before decode_csv(input, setup) {
+    any cli.read<Options>(_, _, _, _, _) returned options {
+      format_of(options) is :csv
+        and options.rate is none
+        and is_setup_for(options, 1_000_000_000, setup)
         and if options.trace?.path() is some(path) { input.name == path.display() }
     }
   }
@@ -252,7 +390,32 @@ fn main() -> u8 {
     }
   }
 
+  // A CSV gives the same as the raw trace that it stands for, with the times moved.
+  claim every file: List<u8> {
+    every decode_csv(input, setup) returned _ {
+      if io.holds(input.name, file) {
+        rows = table_of(file, setup).rows
+        trace = trace_of(rows)
+        is_success = is_clean(bursts_in(trace, setup)) and data_changes_in(trace, setup)
+        not table_of(file, setup).is_bad
+          and io.printed() == listing_of(bursts_in(trace, setup), timebase_of(rows))
+          and result == if is_success { 0 } else { 1 }
+      }
+    }
+  }
+
+  // Nothing in or after a bad line affects the output.
+  claim every file: List<u8> {
+    every decode_csv(input, setup) failed failure {
+      if failure is BadLine(_) and io.holds(input.name, file) {
+        io.printed() == ended_listing_of(table_of(file, setup).rows, setup)
+      }
+    }
+  }
+
   // Output that's incomplete never passes for a whole listing.
+  claim if decode_csv failed BadLine(_) or decode_csv failed Unreadable(_) { result == 2 }
+  claim if decode_csv failed io.Error(_) { result == 3 or result == 141 }
   claim if decode_raw failed Unreadable(_) { result == 2 }
   claim if decode_raw failed io.Error(_) { result == 3 or result == 141 }
   claim if io.reader_or_stdin failed _ { result == 2 }
