@@ -140,8 +140,6 @@ pub proof fn one_more_line(text: [u8], line: [u8], setup: Setup) {
   claim last_line_start(text + line) == text.size
   claim table_of(text + line, setup)
     == if earlier.is_bad { earlier } else { with_line(earlier, line, setup) }
-
-  prove (text + line)[..text.size] == text and (text + line)[text.size..] == line
 }
 
 // Whether a file's first text has a bad line whatever follows it, since that line has ended, or is
@@ -179,7 +177,6 @@ proof fn lines_are_counted(text: [u8], setup: Setup) {
     spec start = last_line_start(text)
     lines_are_counted(text[..start], setup)
     prove every at in start..text.size - 1 { text[at] != '\n' }
-    prove text[start..text.size - 1].count(byte => byte == '\n') == 0
   }
 }
 

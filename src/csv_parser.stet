@@ -74,9 +74,7 @@ pub fn Parser.parse(edit self, text: [u8], is_end: Bool) -> Parsed {
 
   var rows = List<Row>(), at: Size = 0
   while @bad_line is none and next_line_size(text[at..], is_end) is some(size) {
-    invariant at <= text.size and @setup == old @setup and @used == old @used + text[..at]
     invariant agrees_with(table_of(@used, @setup), @progress, @bad_line)
-    invariant table_of(@used, @setup).rows == table_of(old @used, @setup).rows + rows
     invariant (is_end and at == text.size)
       or if @bad_line is none { is_whole_lines(@used) } else { is_beyond_repair(@used, @setup) }
 

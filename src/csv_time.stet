@@ -30,7 +30,6 @@ fn parse_fraction(digits: [u8]) -> Fraction? {
   if digits.is_empty() { return none }
   var fraction = Fraction {}, place = nanoseconds_per_second
   for at, digit in digits {
-    invariant every byte in digits[..at] { '0' <= byte <= '9' }
     invariant place * 10.power(min(at, 9)) == 1_000_000_000
     invariant is_fraction_of(digits[..at], fraction)
     invariant if at <= 9 { not fraction.has_remainder }

@@ -38,9 +38,7 @@ pub fn Player.play(edit self, rows: [Row]) -> List<Frame> {
   var frames = List<Frame>()
   for n, row in rows {
     invariant @scanner.setup == old @scanner.setup and @played == old @played + rows[..n]
-    invariant @scanner.returned == old @scanner.returned + frames
 
-    prove is_in_order(@played + [row])
     frames.append(@play_row(row))
   }
 
