@@ -78,7 +78,6 @@ pub fn Parser.parse(edit self, text: [u8], is_end: Bool) -> Parsed {
     invariant (is_end and at == text.size)
       or if @bad_line is none { is_whole_lines(@used) } else { is_beyond_repair(@used, @setup) }
 
-    spec earlier = table_of(@used, @setup)
     proof one_more_line(@used, text[at..at + size], @setup)
     match @progress.add_line(text[at..at + size], @setup) {
       :ignored => {}

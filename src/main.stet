@@ -184,7 +184,7 @@ spec fn ended_listing_of(rows: [Row], setup: Setup) -> [u8] {
   listing_of(ended_bursts_in(trace_of(rows), setup), timebase_of(rows))
 }
 
-// Does the same for a CSV export, and stops at a bad line as it does at a failed read.
+// Prints each piece's frames before it reads the next, and stops at a bad line as at a failed read.
 fn decode_csv(edit input: io.Reader, setup: Setup) -> Summary {
   proved require input.position() == 0 and input.end == system.no_limit
   proved require input.buffered().is_empty()

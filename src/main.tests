@@ -520,7 +520,7 @@ test "a file is CSV if its name ends in .csv, or if --format says so" with scena
 }
 
 test "anything else is raw, and so is a .csv file if --format says so" with scenarios {
-  trace = at_rest + "121212121212123030121230303012121212123012303012" + "000000000"
+  trace = at_rest + "121212121212123030121230303012121212123012303012" + at_rest
   stdout = "0.000010000  falling  0x63e9           1012.5  ok\n"
   with_tool(() => {
     for name in ["misnamed.csv", "csv", "a.csv.bin"] { scenarios.write_file("./{name}", trace) }
