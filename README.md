@@ -109,22 +109,29 @@ There's no checksum, so a wrong reading can still say `ok`. That can happen if:
 ## What's proved
 
 Here a frame is any run of clock edges between two rests, and the trace's start and end count as
-rests. If the trace is read to its end and the output can be written:
+rests. For CSV, the trace is the raw one that the rows stand for. If the trace is read to its end, with
+no bad line, and the output can be written:
 
 - The output is one line for each frame, in order, and nothing else, however the trace arrives. The
-  channels, rate and gap are those in the options, with the gap rounded up to whole samples.
+  channels, gap and raw rate are those in the options, with the gap rounded up to whole samples.
 - A frame gives a word exactly when it has 48 edges and a known mode. The raw bits on its line are
   the data levels at the edges that its mode dictates, in order.
 - Any other frame's line says why it's broken, and has no mode, bits or value.
 - A word's line says `sensor fault: NaN` exactly when its bits are a NaN, and then has no value. Every
   other word's line ends in `ok`, and its value is the half-precision number with those bits.
-- A line's time is that of its frame's first edge, rounded down to the nanosecond.
+- A line's time is that of its frame's first edge, rounded down to the nanosecond. For CSV it's the
+  file's own.
 - The exit code is 0 if there's a frame, every frame is ok, and the data is high in one sample and
   low in another. Otherwise it's 1.
 
 Whenever the tool waits for more of the trace, it has printed the line of every frame that a rest has
 ended, and no others. They're the first lines that the whole trace would give. If that read fails,
 the exit code is 2. If a line or the help can't be written, it's 3 or 141.
+
+A CSV's rows are just those that NOTES.md's rules give, with each time read exactly and then rounded
+down. The tool stops for a bad line only if the file has one, and it finds the first, by its number.
+Then the exit code is 2, and the output is the lines of the frames that a rest had ended by the last
+good row, whatever is in or after the bad line. A file with a bad line never gives 0 or 1.
 
 The fast scan, which takes 64 samples at a time and jumps between their edges, gives the same frames
 as the plain scan of every sample, and so the same words.
@@ -140,27 +147,34 @@ that are checked at run time.
   one that's overwritten can give a mix of old and new readings, with no warning.
 - They show which number is printed as a value, but not its digits, which Stet's library writes.
 - They're about the protocol as src/waveform.stet defines it, and the lines as src/listing.stet
-  does. NaN is defined in src/reading.stet, and time in src/timing.stet. No proof can say that a
-  real sensor works that way. That rests on the owner's word, which NOTES.md records as rules.
+  does. NaN is defined in src/reading.stet, time in src/timing.stet, and CSV in src/csv_format.stet.
+  No proof can say that a real sensor or analyzer works that way. That rests on the owner's word,
+  which NOTES.md records as rules.
 
 ## What's only tested
 
 - A value's digits. The text of all 65,536 words is compared with a model that works in whole numbers.
 - Parsing the command line, its defaults, the help's text, and reading standard input when no file is
-  named.
+  named. So is choosing the format, from `--format` or the file's name.
 - That no more lines are printed once a failed read has been reported.
-- The messages on standard error, including that of a dead data line, and which of 3 and 141 a failed
-  write gives.
+- The messages on standard error, including those of a dead data line and a bad line, and which of 3
+  and 141 a failed write gives.
+- That a long rest in a CSV takes no time. That memory doesn't grow was only measured.
 
 The tests also compare the whole command with a model on noisy traces, interrupt a live pipe, and
 fail a read after every sample of a short trace and at each call to the disk. They run the built
-program on every word in each mode, on a 4 GiB trace, and on a file that shrinks while it's read.
+program on every word in each mode, on a 4 GiB trace, and on a file that shrinks while it's read. For
+CSV, they compare drawn captures with their raw traces, with and without a bad line, end or fail a read
+after every byte, and run every word in a file that spans the longest possible time.
 
 ## What's checked at run time
 
-A trace has no more than 2^56 samples, and the counts of edges, frames and faults don't overflow.
+A trace has no more than 2^56 samples, and the counts of edges, frames, faults and lines don't
+overflow.
 
 ## Speed
 
 A billion samples from a cached file took 0.2 to 0.4 seconds when frames were 1 ms to 100 µs apart at
 24 MHz, and about 2.5 seconds when the clock hardly rested. It used about a megabyte of memory.
+
+A CSV of 19 million rows, or 324 MB, took about 1.7 seconds. One of 150 million rows used under 2 MB.
