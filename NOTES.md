@@ -1,19 +1,30 @@
 # Notes
 
+## Open questions
+- **Should `--until` finish a frame that's under way at SECONDS?** Its ticket says to stop reading
+  there, but also wants that frame, whose time is earlier. Dropping it would break rule 5. Cutting it
+  would fail a good frame, and could give a reading for one with too many edges, against rule 2. So the
+  tool reads on until that frame ends, for at most 48 gaps. The exact rule is under `--until` below.
+
 ## Rules that must always hold
 1. The bits of a word are exactly the data levels at the edges that its frame's mode dictates, most
    significant first.
 2. A frame with too few or too many edges is reported as broken, and gives no reading.
 3. A NaN is reported as a sensor fault, and never as a number.
 4. The fast decoder gives the same words as a plain scan of every sample.
-5. No frame is lost or reported twice, and a broken frame doesn't spoil the next one.
+5. No frame is lost or reported twice, and a broken frame doesn't spoil the next one. A frame at or
+   after `--until` isn't wanted, so it isn't lost.
 6. Output that's incomplete never comes with exit code 0 or 1. After a failed read, each line is
    one that the whole trace would have given.
 7. A trace's exit code is 0 exactly when it has a frame, every frame is ok, the data line changed
-   somewhere in it, it has no bad line, and the whole listing was written.
+   somewhere in it, it has no bad line, and the whole listing was written. With `--until`, that goes
+   by the frames and the data before SECONDS, and the lines before the stop.
 8. A CSV with no bad line gives the same lines and exit code as the raw trace that it stands for, with
-   the times moved by its first row's.
-9. A bad line is never skipped or guessed at, and nothing in or after it affects a printed line.
+   the times, and any `--until`, moved by its first row's.
+9. A bad line is never skipped or guessed at, and nothing in or after it affects a printed line. One
+   after `--until`'s stop doesn't count as skipped.
+10. No frame at or after `--until` gets a line.
+11. With `--until`, a file and a pipe give the same answer, however the bytes arrive.
 
 ## Other rules that a user would notice
 - The status byte is the first 8 bits of every frame, always sampled on the rising edge, so a whole
@@ -41,9 +52,9 @@
   wait for the next frame.
 - A failed read doesn't count as a rest. The frames that a rest had ended get their lines, one that
   may have had more edges gets none, and the exit code is 2.
-- A data line that never changes is reported only if the trace was read to its end, has a frame, and
-  had its listing written. It's reported even if frames have faults. With no frames, the only message
-  is the one about the clock.
+- A data line that never changes is reported only if the trace was read to its end or to `--until`'s
+  stop, has a frame, and had its listing written. It's reported even if frames have faults. With no
+  frames, the only message is the one about the clock.
 - Glitches aren't filtered out. Even a lone edge is reported, as a frame with too few edges.
 - The status byte's upper six bits are ignored, so a frame that has them set can be `ok`.
 - An infinity isn't a NaN, so it's printed as `Infinity` or `-Infinity`, with no fault.
@@ -79,3 +90,19 @@
   `halfdecode: line 7: ` and what's wrong. Lines count from 1, including skipped ones and the header.
 - After a failed read, a line whose ending wasn't read is neither a row nor a bad line.
 - The work grows with the file's size, and not with the time that it spans. Memory doesn't grow.
+
+### `--until`
+- SECONDS is written and rounded down like a CSV's time, with no spaces, and is on the same scale as
+  the lines' times. Anything else is refused, with exit code 2.
+- Only frames whose time is before SECONDS get lines and count toward the exit code.
+- A trace reaches SECONDS at its first sample, or good row, with that time or a later one. That's the
+  stop, unless an earlier frame is still under way. Then the stop is the sample or good row that
+  completes that frame's rest. At the stop the tool exits, even if the pipe stays open.
+- The stop comes at the latest with the sample or good row that completes 48 gaps from the first sample
+  at or after SECONDS. A frame that's still under way then has too many edges, and its line counts
+  those within that time. So a clock that never rests can't keep the tool waiting.
+- A bad line or a failed read before the stop is handled as without the option, even if it's after
+  SECONDS. One after the stop isn't reported.
+- The check for a dead data line goes by the samples before SECONDS, even if a frame goes on after it.
+  With the option, its message and the one for no frames always end in `never changes before --until`.
+- A trace that ends sooner isn't an error, and gives the same lines and exit code as without the option.
