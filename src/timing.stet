@@ -34,18 +34,41 @@ fn unsigned_seconds(samples: Int, rate: Rate) -> Text {
   "{samples / rate}.{nanoseconds.zero_pad(9)}"
 }
 
-// The time of a sample, from an exact count of nanoseconds.
-pub spec fn time_text(sample: Int, timebase: Timebase) -> [u8] {
-  nanoseconds = match timebase {
+// The time of a sample, in nanoseconds.
+pub spec fn time_of(sample: Int, timebase: Timebase) -> Int {
+  match timebase {
     :from_zero(rate) => sample * 1_000_000_000 / rate
     :nanoseconds_from(first) => first + sample
   }
+}
 
+pub spec fn time_text(sample: Int, timebase: Timebase) -> [u8] {
+  nanoseconds = time_of(sample, timebase)
   if nanoseconds < 0 { "-" + length_text(-nanoseconds) } else { length_text(nanoseconds) }
 }
 
 spec fn length_text(nanoseconds: Int) -> [u8] {
   signed_decimal(nanoseconds / 1_000_000_000) + "." + zero_padded(nanoseconds % 1_000_000_000, 9)
+}
+
+// Returns how many samples are before a time, or none if there's no time or no trace could reach
+// it.
+pub fn samples_before(until: Timestamp?, timebase: Timebase) -> Size? {
+  claim if until is none { result is none }
+  claim if until is some(time) {
+    every sample: Size {
+      (time_of(sample, timebase) < time)
+        == if result is some(count) { sample < count } else { true }
+    }
+  }
+
+  time = try until
+  count = match timebase {
+    :from_zero(rate) => try max(time, 0).mul_div(rate, nanoseconds_per_second, :ceiling)
+    :nanoseconds_from(first) => max(time - first, 0)
+  }
+
+  Size.of(count)
 }
 
 // Returns the fewest samples that last as long as the duration, or none if they're too many to
@@ -74,6 +97,17 @@ expect seconds_at(0, :nanoseconds_from(-200_000)) == "-0.000200000"
 expect seconds_at(199_999, :nanoseconds_from(-200_000)) == "-0.000000001"
 expect seconds_at(200_000, :nanoseconds_from(-200_000)) == "0.000000000"
 expect seconds_at(1, :nanoseconds_from(-10_000_000_000_000_000)) == "-9999999.999999999"
+
+expect samples_before(78_000, :from_zero(1_000_000)) == 78
+expect samples_before(78_001, :from_zero(1_000_000)) == 79
+expect samples_before(2_000_000_041, :from_zero(24_000_000)) == 48_000_001
+expect samples_before(2_000_000_042, :from_zero(24_000_000)) == 48_000_002
+expect samples_before(1, :from_zero(2_500_000_000)) == 3
+expect samples_before(each(0, -1, -10_000_000_000_000_000), :from_zero(Int.max_value())) == 0
+expect samples_before(each(1_000_000_000, 2_000_000_000), :from_zero(Int.max_value())) is none
+expect samples_before(-200, :nanoseconds_from(-1000)) == 800
+expect samples_before(-200, :nanoseconds_from(each(-200, 5))) == 0
+expect samples_before(none, :from_zero(1)) is none
 
 expect samples_in(100us, 1_000_000) == 100
 expect samples_in(100us, 1_000_001) == 101
