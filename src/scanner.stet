@@ -23,7 +23,7 @@ pub data Setup {
 // The state between one piece of a trace and the next, so that a trace needn't fit in memory.
 pub type Scanner {
   pub readonly setup: Setup,
-  position: Size = 0,  // How many samples have been scanned.
+  pub readonly position: Size = 0,  // How many samples have been scanned.
   previous: u8? = none,  // The last of them.
   current: Frame? = none,  // The latest frame, if it may still get more edges.
   pub readonly seen: ProofOnly<List<u8>> = proof_only([]),  // The trace so far.
