@@ -4,12 +4,15 @@ import ./csv_row { Row }
 import ./frame { Frame }
 import ./levels { Levels }
 import ./scanner { Scanner, Setup }
-import ./timing { Timebase, Timestamp }
+import ./stopping { is_finished, needed_size }
+import ./timing { Timebase, Timestamp, samples_before }
 import ./waveform { ended_bursts_in, records_all }
 
 pub type Player {
   pub readonly scanner: Scanner,
-  pub readonly data_levels: Levels = Levels {},
+  pub readonly until: Timestamp?,
+  pub readonly data_levels: Levels = Levels {},                // Of the rows before `until`.
+  pub readonly has_stopped: Bool = false,                      // Whether later rows can't matter.
   start: Timestamp? = none,                                    // The first row's time.
   pub readonly played: ProofOnly<List<Row>> = proof_only([]),  // The rows so far.
 }
@@ -21,15 +24,16 @@ pub type Player {
   claim @data_levels.has_been_high
     == any sample in @scanner.seen { has_bit(sample, @scanner.setup.data) }
 
-pub fn Player.new(setup: Setup) -> Player {
+pub fn Player.new(setup: Setup, until: Timestamp? = none) -> Player {
   claim result.scanner.setup == setup
     and result.scanner.returned.is_empty()
     and result.played.is_empty()
 
-  Player { scanner: Scanner.new(setup) }
+  Player { scanner: Scanner.new(setup), until }
 }
 
-// Scans as far as the last of these rows, and returns the frames that a rest has now ended.
+// Scans as far as the last of these rows or the stop, and returns the frames that a rest has now
+// ended.
 pub fn Player.play(edit self, rows: [Row]) -> List<Frame> {
   proved require is_in_order(@played + rows)
   claim @scanner.setup == old @scanner.setup and @played == old @played + rows
@@ -51,10 +55,28 @@ fn Player.play_row(edit self, row: Row) -> List<Frame> {
   claim @scanner.returned == old @scanner.returned + result
 
   proof if @played.size > 0 { levels_hold(@played) }
-  if @start is some(start) { @scanner.hold_until(row.time - start) } else { @start = row.time }
-  @data_levels.add([row.sample], @scanner.setup.data)
   @played = proof_only(@played + [row])
-  @scanner.scan([row.sample])
+  start = @start else row.time
+  @start = start
+  at = row.time - start
+  if samples_before(@until, :nanoseconds_from(start)) is some(limit) and at >= limit {
+    return @play_late_sample(at, row.sample, limit)
+  }
+
+  @data_levels.add([row.sample], @scanner.setup.data)
+  @play_sample(at, row.sample)
+}
+
+// At or after the limit, a row matters only to a frame that's still under way.
+fn Player.play_late_sample(edit self, at: Size, sample: u8, limit: Size) -> List<Frame> {
+  frames = if at < needed_size(@scanner, limit) { @play_sample(at, sample) } else { List<Frame>() }
+  @has_stopped = is_finished(@scanner, limit, at + 1)
+  frames
+}
+
+fn Player.play_sample(edit self, at: Size, sample: u8) -> List<Frame> {
+  if at > 0 { @scanner.hold_until(at) }
+  @scanner.scan([sample])
 }
 
 // Before the first row there are no frames, so any start will do.
