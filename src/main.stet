@@ -1,4 +1,5 @@
-// halfdecode [--format raw|csv] [--rate HZ] [--clock N] [--data N] [--gap TIME] [TRACE]
+// halfdecode [--format raw|csv] [--rate HZ] [--clock N] [--data N] [--gap TIME] [--until SECONDS]
+//   [TRACE]
 
 // No index or arithmetic can fail, here or in the modules that this imports.
 must only panic explicitly
@@ -11,12 +12,14 @@ import ./csv_format {
 }
 import ./csv_parser { BadLine, Parser }
 import ./csv_row { Row }
+import ./csv_time { parse_time }
 import ./levels { Levels }
 import ./listing { faults_in, is_clean, listing_of }
 import ./playback { Player }
 import ./report { Tally, faults_among, frames_give_the_listing, lines_of }
 import ./scanner { Channel, Scanner, Setup, followed_by }
-import ./timing { Rate, Timebase, is_rounded_up, nanoseconds_per_second }
+import ./stopping { before_limit, is_finished, scan_needed }
+import ./timing { Rate, Timebase, Timestamp, is_rounded_up, nanoseconds_per_second, samples_before }
 import ./waveform { bursts_in, data_changes_in, ended_bursts_in, records_all }
 
 const program = "halfdecode"
@@ -24,6 +27,19 @@ const program = "halfdecode"
 type Gap = Duration where it > 0s, "must be more than 0"
 
 type Format = raw | csv
+
+// A time on the command line, which is written as in a CSV.
+data Seconds { time: Timestamp }
+
+Seconds is Shown {
+  fn text(self) -> Text { timing.seconds_at(0, :nanoseconds_from(@time)) }
+}
+
+Seconds is FromText {
+  misfit = "must be in seconds, such as 2 or -0.25, with 1 to 7 digits before any point"
+
+  fn read(text: Str) -> Seconds? { Seconds { time: try parse_time(text) } }
+}
 
 // Decodes a logic analyzer's trace of the sensor, and prints a line for each frame.
 // A raw trace has a byte for each sample. CSV has an optional header, and a row for each change,
@@ -35,6 +51,8 @@ data Options {
   clock: Channel = 0,      // the clock's channel, from 0 to 7
   data: Channel = 1,       // the data's channel, from 0 to 7
   gap: Gap = 100us,        // the clock's rest that ends a frame, a whole number of microseconds
+  // decode just the frames that begin before this time, such as 2 or -0.25, and exit
+  until: Seconds?,
 } where clock != data, "--clock and --data must be different channels"
 
 Options is cli.Cli {
@@ -44,11 +62,12 @@ Options is cli.Cli {
   clock as "--clock N"
   data as "--data N"
   gap as "--gap TIME"
+  until as "--until SECONDS"
 }
 
 type Unreadable { cause: io.Error }
 
-// What's known of a trace that was read to its end.
+// What's known of a trace that was read to its end, or to the stop for --until.
 data Summary { tally: Tally, has_data_changed: Bool }
 
 fn format_of(options: Options) -> Format {
@@ -98,7 +117,7 @@ fn setup_for(options: Options, rate: Rate) -> Setup {
 }
 
 // Prints each piece's frames before it reads the next, so a long trace takes little memory.
-fn decode_raw(edit input: io.Reader, setup: Setup, timebase: Timebase) -> Summary {
+fn decode_raw(edit input: io.Reader, setup: Setup, timebase: Timebase, limit: Size?) -> Summary {
   proved require input.position() == 0 and input.end == system.no_limit
   proved require input.buffered().is_empty()
   claim never uses files except [files.read]
@@ -164,9 +183,10 @@ fn decode_raw(edit input: io.Reader, setup: Setup, timebase: Timebase) -> Summar
     // If this fails, a frame that hasn't ended gets no line, since some of its edges may be unread.
     size = input.fill(1) catch cause { fail Unreadable { cause } }
     if size == 0 { break }
-    print(tally.lines_for(scanner.scan(input.buffered()), timebase))
-    data_levels.add(input.buffered(), setup.data)
+    data_levels.add(before_limit(input.buffered(), scanner.position, limit), setup.data)
+    print(tally.lines_for(scan_needed(edit scanner, input.buffered(), limit), timebase))
     input.skip(input.buffered().size)
+    if is_finished(scanner, limit, input.position()) { break }
   }
 
   last = scanner.last_frame()
@@ -185,7 +205,7 @@ spec fn ended_listing_of(rows: [Row], setup: Setup) -> [u8] {
 }
 
 // Prints each piece's frames before it reads the next, and stops at a bad line as at a failed read.
-fn decode_csv(edit input: io.Reader, setup: Setup) -> Summary {
+fn decode_csv(edit input: io.Reader, setup: Setup, until: Timestamp?) -> Summary {
   proved require input.position() == 0 and input.end == system.no_limit
   proved require input.buffered().is_empty()
   claim never uses files except [files.read]
@@ -244,7 +264,7 @@ fn decode_csv(edit input: io.Reader, setup: Setup) -> Summary {
   claim if fails io.Error(_) { io.write_stdout failed _ }
   claim if io.write_stdout failed _ { fails io.Error(_) }
 
-  var parser = Parser.new(setup), player = Player.new(setup), tally = Tally {}
+  var parser = Parser.new(setup), player = Player.new(setup, until), tally = Tally {}
   loop {
     invariant input.name == old input.name and input.end == system.no_limit
     invariant not input.buffered().has('\n') and input.buffered().size <= 4100
@@ -282,6 +302,9 @@ fn decode_csv(edit input: io.Reader, setup: Setup) -> Summary {
       or timebase_of(earlier.played) == timebase_of(player.played)
     print(tally.lines_for(frames, player.timebase()))
     prove io.printed() == lines_of(player.scanner.returned, timebase_of(player.played))
+
+    // The parser may have read past the stop, and a bad line there doesn't count.
+    if player.has_stopped { break }
     if parser.bad_line is some(bad_line) {
       proof lines_are_the_listing(player)
       prove every file: List<u8> {
@@ -359,7 +382,7 @@ fn main() -> u8 {
   claim decode_raw.calls.size + decode_csv.calls.size <= 1
 
   // The trace is decoded as the options say.
-  claim before decode_raw(input, setup, timebase) {
+  claim before decode_raw(input, setup, timebase, _) {
     any cli.read<Options>(_, _, _, _, _) returned options {
       format_of(options) is :raw
         and options.rate is some(rate)
@@ -369,7 +392,7 @@ fn main() -> u8 {
     }
   }
 
-  claim before decode_csv(input, setup) {
+  claim before decode_csv(input, setup, _) {
     any cli.read<Options>(_, _, _, _, _) returned options {
       format_of(options) is :csv
         and options.rate is none
@@ -381,7 +404,7 @@ fn main() -> u8 {
   // The output is the trace's listing and nothing else, and the exit code says whether it has
   // readings and no faults, from a data line on which the sensor was heard.
   claim every trace: List<u8> {
-    every decode_raw(input, setup, timebase) returned _ {
+    every decode_raw(input, setup, timebase, _) returned _ {
       if io.holds(input.name, trace) {
         is_success = is_clean(bursts_in(trace, setup)) and data_changes_in(trace, setup)
         io.printed() == listing_of(bursts_in(trace, setup), timebase)
@@ -392,7 +415,7 @@ fn main() -> u8 {
 
   // A CSV gives the same as the raw trace that it stands for, with the times moved.
   claim every file: List<u8> {
-    every decode_csv(input, setup) returned _ {
+    every decode_csv(input, setup, _) returned _ {
       if io.holds(input.name, file) {
         rows = table_of(file, setup).rows
         trace = trace_of(rows)
@@ -406,7 +429,7 @@ fn main() -> u8 {
 
   // Nothing in or after a bad line affects the output.
   claim every file: List<u8> {
-    every decode_csv(input, setup) failed failure {
+    every decode_csv(input, setup, _) failed failure {
       if failure is BadLine(_) and io.holds(input.name, file) {
         io.printed() == ended_listing_of(table_of(file, setup).rows, setup)
       }
@@ -445,9 +468,10 @@ fn main() -> u8 {
     return io.report(2, "halfdecode: {e}")
   }
 
+  until = options.until?.time
   summary = match format_of(options) {
-    :raw => decode_raw(edit input, setup, :from_zero(rate))
-    :csv => decode_csv(edit input, setup)
+    :raw => decode_raw(edit input, setup, :from_zero(rate), samples_before(until, :from_zero(rate)))
+    :csv => decode_csv(edit input, setup, until)
   } catch e {
     return match e {
       BadLine(bad) => io.report(2, "halfdecode: line {bad.number}: {bad.problem}")
@@ -456,12 +480,21 @@ fn main() -> u8 {
     }
   }
 
+  never_changes: LogLine = if until is none {
+    "never changes"
+  } else {
+    "never changes before --until"
+  }
+
   if summary.tally.frames == 0 {
-    return io.report(1, "halfdecode: no frames: the clock, on channel {setup.clock}, never changes")
+    return io.report(
+      1,
+      "halfdecode: no frames: the clock, on channel {setup.clock}, {never_changes}",
+    )
   }
 
   if not summary.has_data_changed {
-    return io.report(1, "halfdecode: the data, on channel {setup.data}, never changes")
+    return io.report(1, "halfdecode: the data, on channel {setup.data}, {never_changes}")
   }
 
   if summary.tally.faults > 0 { 1 } else { 0 }

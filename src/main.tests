@@ -250,6 +250,7 @@ test "help that can be written is printed whole, with exit code 0" with scenario
       --clock N        the clock's channel, from 0 to 7 (0 by default)
       --data N         the data's channel, from 0 to 7 (1 by default)
       --gap TIME       the clock's rest that ends a frame, a whole number of microseconds (0.1ms by default)
+      --until SECONDS  decode just the frames that begin before this time, such as 2 or -0.25, and exit
       -h, --help
 
     """
@@ -794,4 +795,130 @@ test "a bad line stops a CSV as a failed read stops its raw trace" (
   expect outcome.exit_code == 2 and outcome.stdout == moved_by(start, raw.stdout)
   expect outcome.stderr.starts_with("halfdecode: line {good + 1}: ")
     and not outcome.stderr.has('\n')
+}
+
+const two_frames_csv = csv_header + warm_rows + frame_rows(600_000, 1, 0x63e9)
+const two_lines = warm_csv_line + "0.000600000  falling  0x63e9           1012.5  ok\n"
+
+// The frames begin at samples 10 and 78.
+const cold_then_nan = at_rest
+  + "121212121212301212301212301212301212301212121212"
+  + at_rest.repeat(2)
+  + "121212121212121212303030303030121212121212121212"
+  + at_rest.repeat(2)
+
+const cold_line = "0.000010000  shifted  0xc920           -10.25  ok\n"
+
+const no_frames_yet =
+  "halfdecode: no frames: the clock, on channel 0, never changes before --until\n"
+
+const no_data_yet = "halfdecode: the data, on channel 1, never changes before --until\n"
+
+test "--until leaves out the faults and the bad line at the end of a capture" with scenarios {
+  with_tool(() => {
+    scenarios.write_file(
+      "off.csv",
+      two_frames_csv + frame_rows(1_000_000, 0, 0x7e00) + "0.001400000,1,0\n0.0015,",
+    )
+    expect run_command("--until 0.0009 off.csv") == CommandResult { stdout: two_lines }
+  })
+}
+
+test "--until is rounded down, and a frame at just that time gets no line" with scenarios {
+  with_tool(() => {
+    expect run_on_digits(cold_then_nan, "--until 0.0000780009")
+      == CommandResult { stdout: cold_line }
+    expect run_on_digits(cold_then_nan, "--until 0.000078001") == CommandResult {
+      exit_code: 1,
+      stdout: cold_line + "0.000078000  rising   0x7e00                -  sensor fault: NaN\n",
+    }
+  })
+}
+
+test "--until is on the scale of a CSV's own times, and may be negative" with scenarios {
+  input = "-1.000000000,0,0\n"
+    + frame_rows(-900_000, 0, 0x7e00)
+    + frame_rows(-500_000, 2, 0x3c00)
+    + frame_rows(-100_000, 0, 0x4d60)
+  stdout = """
+    -0.000900000  rising   0x7e00                -  sensor fault: NaN
+    -0.000500000  shifted  0x3c00                1  ok
+
+    """
+  with_tool(() => {
+    expect run_command("--format csv --until -0.0002", input)
+      == CommandResult { exit_code: 1, stdout }
+  })
+}
+
+test "a bad line doesn't reach --until, whatever its time" with scenarios {
+  input = two_frames_csv + "0.000800000,0,1\n0.001,x,1\n0.002,0,1\n"
+  with_tool(() => {
+    expect run_command("--format csv --until 0.0009", input) == CommandResult {
+      exit_code: 2,
+      stdout: two_lines,
+      stderr: "halfdecode: line 100: channel 0 must be 0 or 1\n",
+    }
+  })
+}
+
+test "a data line that first changes at --until is dead" with scenarios {
+  zeros = frame_changes(500_000_000, 0, 0).map(c => "{in_seconds(c.time)},{c.clock},0\n").join("")
+  late =
+    "{csv_header}0.000000000,0,0\n{zeros}2.000000000,0,1\n{frame_rows(3_000_000_000, 0, 0x4d60)}"
+  with_tool(() => {
+    scenarios.write_file("late.csv", late)
+    expect run_command("--until 2 late.csv")
+      == CommandResult { exit_code: 1, stdout: zero_line("0.500000000"), stderr: no_data_yet }
+    expect run_command("--until 2.000000001 late.csv")
+      == CommandResult { stdout: zero_line("0.500000000") }
+
+    // That holds even in a frame that's finished after it. The data first changes at sample 11.
+    stdout = "0.000010000  rising   0x4d60             21.5  ok\n"
+    expect run_on_digits(three_readings, "--until 0.000011")
+      == CommandResult { exit_code: 1, stdout, stderr: no_data_yet }
+    expect run_on_digits(three_readings, "--until 0.000012") == CommandResult { stdout }
+  })
+}
+
+test "with no frames before --until, the message names the option" with scenarios {
+  with_tool(() => {
+    scenarios.write_file("trace.bin", cold_then_nan)
+    scenarios.write_file("empty.csv", "")
+    for arguments in [
+      "--rate 1000000 --gap 5us --until 0 trace.bin",
+      "--rate 1000000 --gap 5us --until -9999999.9999999999 trace.bin",
+      "--until 2 empty.csv",
+    ] {
+      expect run_command(arguments) == CommandResult { exit_code: 1, stderr: no_frames_yet }
+    }
+  })
+}
+
+test "a trace that ends before --until gives its usual lines and exit code" with scenarios {
+  with_tool(() => {
+    expect run_command("--format csv --until 9999999", input: two_frames_csv + "0.000800000,0,1\n")
+      == CommandResult { stdout: two_lines }
+
+    // At the second rate, no trace could reach that time.
+    for options in ["--rate 1000000 --gap 5us", "--rate 9000000000000000000 --gap 1us"] {
+      input = three_readings[..100]
+      expect run_command("{options} --until 9999999", input) == run_command(options, input)
+    }
+  })
+}
+
+test "an --until that isn't written like a CSV's time is refused" with scenarios {
+  refusal = CommandResult {
+    exit_code: 2,
+    stderr: "halfdecode: --until must be in seconds, such as 2 or -0.25, with 1 to 7 digits before any point (see --help)\n",
+  }
+
+  with_tool(
+    () => for time in [
+      "2s", "1e-3", ".5", "-.5", "2.", "+2", "10000000", "1,5", "-", "''", "' 2'",
+    ] {
+      expect run_command("--format csv --until {time}", input: two_frames_csv) == refusal
+    }
+  )
 }

@@ -32,3 +32,10 @@ pub fn scan_needed(edit scanner: Scanner, samples: [u8], limit: Size?) -> List<F
     at += Int(count)
   }
 }
+
+// Returns the part of a piece that's before the limit, given how many samples came before the
+// piece.
+pub fn before_limit(samples: [u8], position: Size, limit: Size?) -> [u8] {
+  size = limit else return samples
+  samples.first_items(max(size - position, 0))
+}
