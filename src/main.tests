@@ -922,3 +922,137 @@ test "an --until that isn't written like a CSV's time is refused" with scenarios
     }
   )
 }
+
+// How many samples of `three_frames` have been read at the stop, and how many lines there are.
+fn three_frames_stop(limit: Int) -> (Int, Int) {
+  rest_ends =
+    [(1, 195), (197, 399), (401, 595)].filter(frame => frame.0 < limit).map(frame => frame.1)
+  (max(limit + 1, rest_ends.last() else 0), rest_ends.size)
+}
+
+// The second frame looks whole after 48 of its edges, and the third is a NaN only once it's whole.
+test "wherever --until falls, an earlier frame has its usual line, and only an earlier read fails" {
+  for limit in 4..three_frames.size {
+    arguments = "--rate 1000000 --until {in_seconds(limit * 1000)}"
+    (stop, count) = three_frames_stop(limit)
+    outcome = run_on(Pipe { pieces: [three_frames] }, arguments)
+    expect outcome.stdout == three_lines[..count].join("")
+
+    // The data first changes at sample 36.
+    expect outcome.exit_code == if limit > 36 and count == 1 { 0 } else { 1 }
+    expect outcome.stderr == if limit > 36 { "" } else { no_data_yet.trim() }
+    expect run_on(Pipe { pieces: [three_frames[..stop]], is_broken: true }, arguments) == outcome
+
+    too_few = three_frames[..stop - 1]
+    expect run_on(Pipe { pieces: [too_few], is_broken: true }, arguments)
+      == run_on(Pipe { pieces: [too_few], is_broken: true })
+  }
+}
+
+test "on a live pipe, the tool exits at the sample that's the stop" with scenarios {
+  with_tool(
+    () => for limit in [0, 50, 96, 194, 195, 197, 198, 293, 402] {
+      (stop, count) = three_frames_stop(limit)
+      process = start_command("--rate 1000000 --until {in_seconds(limit * 1000)}")
+      process.type_bytes(three_frames[..stop - 1])
+      expect process.wait_for_exit(1s) is none
+
+      process.type_bytes(three_frames[stop - 1..stop])
+      expect process.wait_for_exit(1s) == if count == 1 { 0 } else { 1 }
+      expect process.stdout() == three_lines[..count].join("")
+    }
+  )
+}
+
+test "on a live pipe, the tool exits once the row that's the stop is whole" with scenarios {
+  with_tool(
+    () => for (until, last_row, stdout) in [
+      ("0.00022", "0.000346999,0,1\r\n", warm_csv_line),
+      ("0.000346999", "0.000346999,0,1\r\n", warm_csv_line),
+      ("0.000347", "0.000600000,1,0\n", warm_csv_line),
+      ("0.0006", "0.000600000,1,0\n", warm_csv_line),
+      ("0.000600001", "0.001000000,1,0\n", two_lines),
+    ] {
+      before = live_csv.cut_text(last_row).0
+      process = start_command("--format csv --until {until}")
+      process.type_bytes(before + last_row[..last_row.size - 1])
+      expect process.wait_for_exit(1s) is none
+
+      process.type_bytes("\n")
+      expect process.wait_for_exit(1s) == 0
+      expect process.stdout() == stdout
+    }
+  )
+}
+
+test "a clock that never rests doesn't keep --until waiting" with scenarios {
+  with_tool(() => {
+    process = start_command("--rate 1000000 --gap 5us --until 0.00001")
+    process.type_bytes("03".repeat(125))
+    expect process.wait_for_exit(1s) == 1
+    expect process.stdout()
+      == "0.000001000  -        -                     -  broken: too many edges (249, not 48)\n"
+  })
+}
+
+test "a bad line after --until's time counts if a frame is still under way" {
+  arguments = "--format csv --until 0.00022"
+  expect run_on(Pipe { pieces: [(warm_rows + "0.000346998,0,1\nx\n").bytes] }, arguments)
+    == CommandResult {
+      exit_code: 2,
+      stderr: "halfdecode: line 51: the first row has 3 fields, and this one has 1",
+    }
+
+  expect run_on(Pipe { pieces: [(warm_rows + "0.000346999,0,1\nx\n").bytes] }, arguments)
+    == CommandResult { stdout: warm_csv_line }
+}
+
+// What --until should give for a capture, from the tool's answer without it. This follows the words
+// of the ticket. A drawn frame is far shorter than 48 gaps.
+fn model_until(capture: Capture, limit: Int) -> CommandResult {
+  whole = run_on(Pipe { pieces: [capture.samples] }, "--rate 1000000000 {capture.options}")
+  lines = whole.stdout.lines().filter(line => line[..11] < in_seconds(limit))
+  words = capture.options.words().list()
+  (clock, data) = (words[3], words[5])
+  channel = data.to_int() else panic("a channel is a number")
+  levels = Set.of(capture.samples.first_items(limit).map(sample => (sample >> channel) & 1))
+  stderr = if lines.is_empty() {
+    "halfdecode: no frames: the clock, on channel {clock}, never changes before --until"
+  } else if levels.size < 2 {
+    "halfdecode: the data, on channel {data}, never changes before --until"
+  } else {
+    ""
+  }
+
+  CommandResult {
+    exit_code: if stderr == "" and lines.all(line => line.ends_with(" ok")) { 0 } else { 1 },
+    stdout: lines.map(line => "{line}\n").join(""),
+    stderr,
+  }
+}
+
+test "--until keeps just the earlier lines, for raw and CSV, however the bytes arrive" (
+  bursts: [Burst],
+  start: i32,
+  seed: u64,
+) {
+  var rng = random.new(seed)
+  capture = draw_capture(bursts, start, edit rng)
+
+  // Half of the times are within a sample of a row, and so mostly inside a frame.
+  near_a_row = capture.row_ends[rng.below(capture.rows.size)] - rng.below(2)
+  limit = if rng.below(2) == 0 { near_a_row } else { rng.below(capture.samples.size + 2) }
+  expected = model_until(capture, limit)
+
+  raw = capture.samples.chunks(1 + rng.below(5000)).map(piece => copy piece)
+  expect run_on(
+    Pipe { pieces: raw },
+    "--rate 1000000000 {capture.options} --until {in_seconds(limit)}",
+  ) == expected
+
+  csv = capture.rows.join("").bytes.chunks(1 + rng.below(5000)).map(piece => copy piece)
+  expect run_on(
+    Pipe { pieces: csv },
+    "--format csv {capture.options} --until {in_seconds(start + limit)}",
+  ) == CommandResult { ..expected, stdout: moved_by(start, expected.stdout) }
+}
