@@ -4,8 +4,9 @@ import ./timing { Timestamp, nanoseconds_per_second }
 
 const max_whole_digits = 7
 
-// Reads seconds such as "-0.25", and rounds them down to the nanosecond.
-pub fn parse_time(field: [u8]) -> Timestamp? {
+// Reads seconds such as "-0.25", and rounds them down to the nanosecond. It's inline because a
+// call for each row would slow a CSV down.
+pub inline fn parse_time(field: [u8]) -> Timestamp? {
   claim result == time_in(field)
 
   is_negative = field.starts_with("-")

@@ -5,7 +5,7 @@ import ./frame { Frame }
 import ./levels { Levels }
 import ./scanner { Scanner, Setup }
 import ./stopping { is_finished, needed_size }
-import ./timing { Timebase, Timestamp, samples_before }
+import ./timing { Timebase, Timestamp }
 import ./waveform { ended_bursts_in, records_all }
 
 pub type Player {
@@ -39,6 +39,18 @@ pub fn Player.play(edit self, rows: [Row]) -> List<Frame> {
   claim @scanner.setup == old @scanner.setup and @played == old @played + rows
   claim @scanner.returned == old @scanner.returned + result
 
+  until = @until else return @play_early_rows(rows)
+  count = rows.partition_point(row => row.time < until)
+  var frames = @play_early_rows(rows[..count])
+  for row in rows[count..] { frames.append(@play_late_row(row, until)) }
+  frames
+}
+
+fn Player.play_early_rows(edit self, rows: [Row]) -> List<Frame> {
+  proved require is_in_order(@played + rows)
+  claim @scanner.setup == old @scanner.setup and @played == old @played + rows
+  claim @scanner.returned == old @scanner.returned + result
+
   var frames = List<Frame>()
   for n, row in rows {
     invariant @scanner.setup == old @scanner.setup and @played == old @played + rows[..n]
@@ -55,28 +67,27 @@ fn Player.play_row(edit self, row: Row) -> List<Frame> {
   claim @scanner.returned == old @scanner.returned + result
 
   proof if @played.size > 0 { levels_hold(@played) }
+  if @start is some(start) { @scanner.hold_until(row.time - start) } else { @start = row.time }
+  @data_levels.add([row.sample], @scanner.setup.data)
+  @played = proof_only(@played + [row])
+  @scanner.scan([row.sample])
+}
+
+// A row at or after `until` matters only to a frame that's still under way.
+fn Player.play_late_row(edit self, row: Row, until: Timestamp) -> List<Frame> {
   @played = proof_only(@played + [row])
   start = @start else row.time
   @start = start
+  limit = max(until - start, 0)
   at = row.time - start
-  if samples_before(@until, :nanoseconds_from(start)) is some(limit) and at >= limit {
-    return @play_late_sample(at, row.sample, limit)
+  var frames = List<Frame>()
+  if at < needed_size(@scanner, limit) {
+    @scanner.hold_until(at)
+    frames = @scanner.scan([row.sample])
   }
 
-  @data_levels.add([row.sample], @scanner.setup.data)
-  @play_sample(at, row.sample)
-}
-
-// At or after the limit, a row matters only to a frame that's still under way.
-fn Player.play_late_sample(edit self, at: Size, sample: u8, limit: Size) -> List<Frame> {
-  frames = if at < needed_size(@scanner, limit) { @play_sample(at, sample) } else { List<Frame>() }
   @has_stopped = is_finished(@scanner, limit, at + 1)
   frames
-}
-
-fn Player.play_sample(edit self, at: Size, sample: u8) -> List<Frame> {
-  if at > 0 { @scanner.hold_until(at) }
-  @scanner.scan([sample])
 }
 
 // Before the first row there are no frames, so any start will do.
