@@ -25,6 +25,7 @@ file that grows meanwhile is read only as far as it had got at the start, so pip
 | `--clock N` | The clock's channel, from 0 to 7 | 0 |
 | `--data N` | The data's channel, from 0 to 7 | 1 |
 | `--gap TIME` | How long the clock has to rest to end a frame, in whole microseconds, such as `20us` or `2ms` | `100us` |
+| `--until SECONDS` | [Stop at this time](#stopping-at-a-given-time), such as `2` or `-0.0002` | The end of the trace |
 
 The gap has to be longer than half a clock period and shorter than the rest between frames, each by
 at least a sample. If it's too short, frames have too few edges, and if it's too long, too many.
@@ -72,6 +73,28 @@ A bad line stops the tool, with exit code 2 and a message such as this one. The 
 ended by the last good row keep their lines. NOTES.md has the exact rules.
 
     halfdecode: line 7: channel 1 must be 0 or 1
+
+## Stopping at a given time
+
+`--until SECONDS` gives a verdict on the start of a live capture, or leaves out the noise at the end of
+a saved one. This prints the first three lines above, and exits with 0:
+
+    cat examples/bench.bin /dev/zero | tmp/halfdecode --rate 1000000 --until 0.00105
+
+SECONDS is written and rounded down like a CSV's time, and is on the same scale as the lines' times.
+Only frames that begin before it get lines and count toward the exit code. At the first sample or good
+row with that time or a later one, the tool stops reading and exits, even if the pipe stays open. A bad
+line or a failed read after the stop isn't reported.
+
+- **It doesn't check that the trace lasts that long.** One that ends sooner gives its usual lines and
+  exit code, which may be 0.
+- A frame that's under way at SECONDS is read until its rest is complete, so it gets its usual line,
+  and the stop is that much later. If it's still going 48 gaps after SECONDS, it has too many edges.
+  The tool then stops, and the line counts the edges so far.
+- SECONDS is the trace's time, and not the wall clock's. A pipe that goes silent before the stop is
+  still waited for, as a CSV is while its analyzer has no change to report.
+- The check for a dead data line goes by the samples before SECONDS. Its message, and the one for no
+  frames, end in `never changes before --until`.
 
 ## A dead data line
 

@@ -71,6 +71,23 @@ def more_samples_than_32_bits_can_count():
     check(line, count * len(quiet), 2, 0xC920)
 
 
+def until_a_sample_that_32_bits_cannot_count():
+    # The time is a sample into the first frame, and the pipe stays open after the second.
+    quiet, count = bytes(1 << 20), 4100
+    start = count * len(quiet)
+    until = ["--until", seconds((start + 1) * 10**9 // RATE)]
+    run = subprocess.Popen(COMMAND + until, stdin=subprocess.PIPE, stdout=subprocess.PIPE)
+    for _ in range(count - 1):
+        run.stdin.write(quiet)
+    run.stdin.write(quiet[1:] + b"\2")  # The data has to change before that time.
+    run.stdin.write(frame(2, 0xC920) + REST + frame(0, 0x7E00))
+    run.stdin.flush()
+    assert run.wait(timeout=60) == 0
+    (line,) = run.stdout.read().decode().splitlines()
+    check(line, start, 2, 0xC920)
+    run.stdin.close()
+
+
 def a_file_that_shrinks_while_it_is_read():
     # The first frames' lines overfill the pipe, so the program is still among them at the cut.
     count, quiet = 50_000, bytes(1 << 20)
@@ -105,8 +122,14 @@ def every_word_in_a_csv_that_spans_the_longest_time():
         check(line, start, mode, word, rate=10**9)
     assert last.startswith("9999999.999999999  - ") and last.endswith("(1, not 48)"), last
 
+    # The last frame before this time is under way at it.
+    until = ["--until", seconds(sent[-2][0] + 1)]
+    run = subprocess.run([os.environ["PROGRAM"], *until, "trace.csv"], capture_output=True, text=True)
+    assert (run.returncode, run.stderr) == (1, "") and run.stdout.splitlines() == lines[:-1]
+
 
 every_word_in_every_mode()
 every_word_in_a_csv_that_spans_the_longest_time()
 a_file_that_shrinks_while_it_is_read()
 more_samples_than_32_bits_can_count()
+until_a_sample_that_32_bits_cannot_count()

@@ -61,6 +61,25 @@ diff - out <<'END'
 halfdecode: line 100: the first row has 3 fields, and this one has 2
 END
 
+# --until gives a verdict on a pipe that never ends, and finishes the third frame, as README.md shows.
+cat "$sample" /dev/zero | expect_exit 0 "$PROGRAM" --rate 1000000 --until 0.00105
+head -n 3 expected | diff - out
+expect_exit 0 "$PROGRAM" --rate 1000000 --until 0.00105 "$sample"
+head -n 3 expected | diff - out
+
+# It exits even if the pipe is open and silent. This shell keeps the writing end.
+mkfifo live
+exec 3<> live
+cat "$csv" >&3
+expect_exit 0 "$PROGRAM" --format csv --until -0.0001 < live
+echo '-0.000200000  rising   0x4d60             21.5  ok' | diff - out
+exec 3>&-
+
+# Nor does it wait for a clock that never rests. These samples are a 1 and an LF, in turn.
+yes 1 | expect_exit 1 "$PROGRAM" --rate 1000000 --until 2
+echo '0.000001000  -        -                     -  broken: too many edges (2004799, not 48)' |
+  diff - out
+
 # A line that never ends isn't read to its end.
 expect_exit 2 "$PROGRAM" --format csv < /dev/zero
 echo 'halfdecode: line 1: it has more than 4096 bytes' | diff - err
