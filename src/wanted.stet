@@ -1,0 +1,190 @@
+// What `--until` asks for, in terms of a trace's bursts. Only claims use this, and it calls none of
+// the code that they check. A limit is the number of samples before the option's time.
+import ./scanner { Setup }
+import ./waveform { ClockEdge, bursts_in }
+
+// The bursts that get lines. Those that begin before the limit are followed for 48 gaps past it.
+pub spec fn wanted_bursts(trace: [u8], setup: Setup, limit: Size?) -> [[ClockEdge]] {
+  size = limit else return bursts_in(trace, setup)
+  bursts_before(first_samples(trace, latest_stop(setup, size)), setup, size)
+}
+
+// The samples that the check for a dead data line goes by.
+pub spec fn wanted_samples(trace: [u8], limit: Size?) -> [u8] {
+  size = limit else return trace
+  first_samples(trace, size)
+}
+
+// Whether a trace has reached the limit, and has no wanted burst that's still to be followed.
+pub spec fn has_stop(trace: [u8], setup: Setup, limit: Size?) -> Bool {
+  limit is some(size) and trace.size > size and is_settled(trace, setup, size)
+}
+
+spec fn is_settled(trace: [u8], setup: Setup, limit: Int) -> Bool {
+  trace.size >= latest_stop(setup, limit) or not is_under_way(trace, setup, limit)
+}
+
+// Whether a burst that began before the limit may still get more edges.
+spec fn is_under_way(trace: [u8], setup: Setup, limit: Int) -> Bool {
+  bursts_in(trace, setup).last() is some(burst)
+    and begins_before(burst, limit)
+    and burst.last() is some(latest)
+    and trace.size - latest.at < setup.gap
+}
+
+spec fn latest_stop(setup: Setup, limit: Int) -> Int { limit + 48 * setup.gap }
+
+spec fn first_samples(trace: [u8], count: Int) -> [u8] { trace[..min(max(count, 0), trace.size)] }
+
+spec fn bursts_before(trace: [u8], setup: Setup, limit: Int) -> [[ClockEdge]] {
+  bursts_in(trace, setup).filter(burst => begins_before(burst, limit))
+}
+
+spec fn begins_before(burst: [ClockEdge], limit: Int) -> Bool {
+  burst.first() is some(edge) and edge.at < limit
+}
+
+// Whether a trace has nothing in it that the limit leaves out.
+pub spec fn is_all_wanted(trace: [u8], setup: Setup, limit: Size?) -> Bool {
+  size = limit else return true
+  setup.gap >= 1
+    and trace.size <= latest_stop(setup, size)
+    and every burst in bursts_in(trace, setup) { begins_before(burst, size) }
+}
+
+// How long such a trace can get, and still be one whatever its new samples are.
+pub spec fn safe_size(trace: [u8], setup: Setup, limit: Int) -> Int {
+  burst = bursts_in(trace, setup).last() else return limit
+  latest = burst.last() else return limit
+  max(limit, min(latest.at + setup.gap, latest_stop(setup, limit)))
+}
+
+proof fn edges_are_inside(trace: [u8], setup: Setup) {
+  decreases trace.size
+
+  claim if bursts_in(trace, setup).last() is some(burst) {
+    burst.size >= 1 and burst[burst.size - 1].at < trace.size
+  }
+
+  if trace.size > 0 { edges_are_inside(trace[..trace.size - 1], setup) }
+}
+
+pub proof fn safe_samples_are_wanted(trace: [u8], longer: [u8], setup: Setup, limit: Size) {
+  require is_all_wanted(trace, setup, limit)
+  require trace.is_prefix_of(longer) and longer.size <= safe_size(trace, setup, limit)
+  decreases longer.size
+
+  claim is_all_wanted(longer, setup, limit)
+  claim safe_size(longer, setup, limit) >= safe_size(trace, setup, limit)
+
+  if trace.size < longer.size {
+    safe_samples_are_wanted(trace, longer[..longer.size - 1], setup, limit)
+    edges_are_inside(longer[..longer.size - 1], setup)
+  }
+}
+
+pub proof fn nothing_is_left_out(trace: [u8], setup: Setup, limit: Size?) {
+  require is_all_wanted(trace, setup, limit)
+
+  claim wanted_bursts(trace, setup, limit) == bursts_in(trace, setup)
+  claim if limit is some(size) {
+    has_stop(trace, setup, limit)
+      == (trace.size > size and trace.size >= safe_size(trace, setup, size))
+  }
+
+  edges_are_inside(trace, setup)
+}
+
+proof fn settled_bursts_stay(trace: [u8], longer: [u8], setup: Setup, limit: Size) {
+  require trace.is_prefix_of(longer) and trace.size >= limit and is_settled(trace, setup, limit)
+  decreases longer.size
+
+  claim is_settled(longer, setup, limit)
+  claim wanted_bursts(longer, setup, limit) == wanted_bursts(trace, setup, limit)
+
+  if trace.size < longer.size {
+    spec earlier = longer[..longer.size - 1]
+    settled_bursts_stay(trace, earlier, setup, limit)
+    if earlier.size < latest_stop(setup, limit) { a_late_sample_adds_nothing(longer, setup, limit) }
+  }
+}
+
+proof fn a_late_sample_adds_nothing(trace: [u8], setup: Setup, limit: Size) {
+  require trace.size > limit and not is_under_way(trace[..trace.size - 1], setup, limit)
+
+  claim not is_under_way(trace, setup, limit)
+  claim bursts_before(trace, setup, limit) == bursts_before(trace[..trace.size - 1], setup, limit)
+}
+
+// Once all that's safe has been scanned, the rest of the trace adds no wanted burst.
+pub proof fn the_rest_is_unwanted(scanned: [u8], trace: [u8], setup: Setup, limit: Size) {
+  require is_all_wanted(scanned, setup, limit) and scanned.size >= safe_size(scanned, setup, limit)
+  require scanned.is_prefix_of(trace)
+
+  claim wanted_bursts(trace, setup, limit) == bursts_in(scanned, setup)
+  claim has_stop(trace, setup, limit) == (trace.size > limit)
+
+  nothing_is_left_out(scanned, setup, limit)
+  settled_bursts_stay(scanned, trace, setup, limit)
+}
+
+// Nothing after the stop can change the answer, so it doesn't matter how much of that was read.
+pub proof fn the_stop_is_final(trace: [u8], longer: [u8], setup: Setup, limit: Size?) {
+  require has_stop(trace, setup, limit) and trace.is_prefix_of(longer)
+
+  claim has_stop(longer, setup, limit)
+  claim wanted_bursts(longer, setup, limit) == wanted_bursts(trace, setup, limit)
+  claim wanted_samples(longer, limit) == wanted_samples(trace, limit)
+
+  if limit is some(size) { settled_bursts_stay(trace, longer, setup, size) }
+}
+
+// A trace that ends before the limit gives what it would with none.
+pub proof fn a_short_trace_is_all_wanted(trace: [u8], setup: Setup, limit: Size) {
+  require setup.gap >= 1 and trace.size <= limit
+
+  claim is_all_wanted(trace, setup, limit) and not has_stop(trace, setup, limit)
+  claim wanted_bursts(trace, setup, limit) == bursts_in(trace, setup)
+  claim wanted_samples(trace, limit) == trace
+
+  safe_samples_are_wanted([], trace, setup, limit)
+  nothing_is_left_out(trace, setup, limit)
+}
+
+// A burst's edges are less than a gap apart.
+proof fn a_long_burst_has_many_edges(trace: [u8], setup: Setup) {
+  decreases trace.size
+
+  claim if bursts_in(trace, setup).last() is some(burst) {
+    burst.size >= 1 and burst[burst.size - 1].at - burst[0].at <= (burst.size - 1) * setup.gap
+  }
+
+  if trace.size > 0 { a_long_burst_has_many_edges(trace[..trace.size - 1], setup) }
+}
+
+// What must never go wrong for someone who stops early. Each burst that the whole trace has before
+// the limit is there, and no other. It's just as it is in the whole trace, or else it begins at the
+// same edge, and is reported for too many edges either way.
+pub proof fn stopping_spoils_no_frame(trace: [u8], setup: Setup, limit: Size) {
+  require setup.gap >= 1
+  decreases trace.size
+
+  spec whole = bursts_in(trace, setup).filter(burst => begins_before(burst, limit))
+  spec wanted = wanted_bursts(trace, setup, limit)
+  claim wanted.size == whole.size
+  claim every n in 0..wanted.size {
+    wanted[n] == whole[n] or (wanted[n].size > 48 and wanted[n].is_prefix_of(whole[n]))
+  }
+
+  claim if trace.size >= latest_stop(setup, limit) and is_under_way(trace, setup, limit) {
+    wanted.size > 0 and wanted[wanted.size - 1].size > 48
+  }
+
+  if trace.size > latest_stop(setup, limit) {
+    spec earlier = trace[..trace.size - 1]
+    stopping_spoils_no_frame(earlier, setup, limit)
+    if not is_under_way(earlier, setup, limit) { a_late_sample_adds_nothing(trace, setup, limit) }
+  } else {
+    a_long_burst_has_many_edges(trace, setup)
+  }
+}
