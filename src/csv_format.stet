@@ -2,7 +2,7 @@
 // they check.
 import ./csv_row { Row }
 import ./scanner { Channel, Setup }
-import ./timing { Timebase, Timestamp }
+import ./timing { Timebase, Timestamp, time_of }
 
 // What a file's lines come to, as far as the first bad one.
 pub spec data Table {
@@ -104,6 +104,19 @@ pub spec fn trace_of(rows: [Row]) -> [u8] {
 
 // That trace's times are moved by the first row's.
 pub spec fn timebase_of(rows: [Row]) -> Timebase { :nanoseconds_from(rows.first()?.time else 0) }
+
+// How many of that trace's samples, and any later ones, are before a time.
+pub spec fn limit_of(rows: [Row], until: Timestamp?) -> Size? {
+  claim (result is none) == (until is none)
+  claim if until is some(time) and result is some(limit) {
+    every sample: Size {
+      (sample < limit) == (time_of(sample, timebase_of(rows)) < time)
+    }
+  }
+
+  time = try until
+  max(time - (rows.first()?.time else 0), 0)
+}
 
 // The trace runs from the first row to the last, and each row's levels hold from its own time until
 // the next row's.

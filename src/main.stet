@@ -8,7 +8,8 @@ import cli
 import io
 import system
 import ./csv_format {
-  a_bad_line_is_final, is_beyond_repair, is_whole_lines, table_of, timebase_of, trace_of,
+  a_bad_line_is_final, earlier_samples_stay, is_beyond_repair, is_whole_lines, limit_of, table_of,
+  timebase_of, trace_of,
 }
 import ./csv_parser { BadLine, Parser }
 import ./csv_row { Row }
@@ -18,8 +19,9 @@ import ./listing { faults_in, is_clean, listing_of }
 import ./playback { Player }
 import ./report { Tally, faults_among, frames_give_the_listing, lines_of }
 import ./scanner { Channel, Scanner, Setup, followed_by }
-import ./stopping { before_limit, is_finished, scan_needed }
+import ./stopping { before_limit, follows, is_finished, scan_needed }
 import ./timing { Rate, Timebase, Timestamp, is_rounded_up, nanoseconds_per_second, samples_before }
+import ./wanted { has_stop, the_stop_is_final, wanted_bursts, wanted_samples }
 import ./waveform { bursts_in, data_changes_in, ended_bursts_in, records_all }
 
 const program = "halfdecode"
@@ -99,7 +101,7 @@ spec fn is_setup_for(options: Options, rate: Rate, setup: Setup) -> Bool {
 }
 
 fn setup_for(options: Options, rate: Rate) -> Setup {
-  claim if succeeds { is_setup_for(options, rate, result) }
+  claim if succeeds { is_setup_for(options, rate, result) and result.gap > 1 }
 
   // It refuses just a gap of one sample or less, or of more than an Int can count.
   claim succeeds == (1_000_000 < options.gap.micros() * rate <= Int.max_value() * 1_000_000)
@@ -116,29 +118,38 @@ fn setup_for(options: Options, rate: Rate) -> Setup {
   Setup { clock: options.clock, data: options.data, gap }
 }
 
+spec fn is_before_stop(trace: [u8], setup: Setup, limit: Size?) -> Bool {
+  not has_stop(trace, setup, limit)
+    and wanted_bursts(trace, setup, limit) == bursts_in(trace, setup)
+}
+
 // Prints each piece's frames before it reads the next, so a long trace takes little memory.
 fn decode_raw(edit input: io.Reader, setup: Setup, timebase: Timebase, limit: Size?) -> Summary {
+  proved require setup.gap >= 1
   proved require input.position() == 0 and input.end == system.no_limit
   proved require input.buffered().is_empty()
   claim never uses files except [files.read]
   claim never uses programs
 
-  // The output is the listing of the whole trace, however the reads cut it up.
+  // The output is the listing of the wanted bursts, however the reads cut the trace up. With no
+  // limit, that's all of them.
   claim every trace: List<u8> {
     if succeeds and io.holds(old input.name, trace) {
-      io.printed() == listing_of(bursts_in(trace, setup), timebase)
-        and result.tally.frames == bursts_in(trace, setup).size
-        and result.tally.faults == faults_in(bursts_in(trace, setup))
-        and result.has_data_changed == data_changes_in(trace, setup)
+      bursts = wanted_bursts(trace, setup, limit)
+      io.printed() == listing_of(bursts, timebase)
+        and result.tally.frames == bursts.size
+        and result.tally.faults == faults_in(bursts)
+        and result.has_data_changed == data_changes_in(wanted_samples(trace, limit), setup)
     }
   }
 
   // No line waits for more input, which may never come. Each read asks for as little as it can, and
-  // by then every burst that has ended has its line.
+  // by then every burst that has ended has its line. Nothing is read once the stop has been.
   claim before io.Reader.fill(reader, wanted) {
     wanted == 1 and reader.buffered().is_empty() and every trace: List<u8> {
       if io.holds(reader.name, trace) {
         reader.position() <= trace.size
+          and is_before_stop(trace[..reader.position()], setup, limit)
           and io.printed()
             == listing_of(ended_bursts_in(trace[..reader.position()], setup), timebase)
       }
@@ -149,6 +160,7 @@ fn decode_raw(edit input: io.Reader, setup: Setup, timebase: Timebase, limit: Si
   claim every trace: List<u8> {
     if fails Unreadable and io.holds(old input.name, trace) {
       input.position() <= trace.size
+        and is_before_stop(trace[..input.position()], setup, limit)
         and io.printed() == listing_of(ended_bursts_in(trace[..input.position()], setup), timebase)
     }
   }
@@ -161,7 +173,10 @@ fn decode_raw(edit input: io.Reader, setup: Setup, timebase: Timebase, limit: Si
   claim if io.write_stdout failed _ { fails io.Error(_) }
 
   var scanner = Scanner.new(setup), tally = Tally {}, data_levels = Levels {}
+  spec var received: [u8] = []
   loop {
+    invariant received == scanner.seen and follows(received, received, setup, limit)
+    invariant not has_stop(received, setup, limit)
     invariant input.name == old input.name and input.end == system.no_limit
     invariant input.buffered().is_empty()
     invariant scanner.setup == setup and input.position() == scanner.seen.size
@@ -174,19 +189,40 @@ fn decode_raw(edit input: io.Reader, setup: Setup, timebase: Timebase, limit: Si
     invariant tally.frames == scanner.returned.size
     invariant tally.faults == faults_among(scanner.returned)
     invariant data_levels.has_been_low
-      == any sample in scanner.seen { not has_bit(sample, setup.data) }
+      == any sample in wanted_samples(received, limit) { not has_bit(sample, setup.data) }
     invariant data_levels.has_been_high
-      == any sample in scanner.seen { has_bit(sample, setup.data) }
+      == any sample in wanted_samples(received, limit) { has_bit(sample, setup.data) }
 
     proof frames_give_the_listing(scanner.returned, ended_bursts_in(scanner.seen, setup), timebase)
 
     // If this fails, a frame that hasn't ended gets no line, since some of its edges may be unread.
     size = input.fill(1) catch cause { fail Unreadable { cause } }
     if size == 0 { break }
-    data_levels.add(before_limit(input.buffered(), scanner.position, limit), setup.data)
+    early = before_limit(input.buffered(), scanner.position, limit)
+    spec wanted_so_far = wanted_samples(received, limit) + early
+    spec received = received + input.buffered()
+    data_levels.add(early, setup.data)
+    prove data_levels.has_been_low
+      == any sample in wanted_so_far { not has_bit(sample, setup.data) }
+    prove data_levels.has_been_high == any sample in wanted_so_far { has_bit(sample, setup.data) }
+    prove wanted_so_far == wanted_samples(received, limit)
+    prove data_levels.has_changed() == data_changes_in(wanted_samples(received, limit), setup)
     print(tally.lines_for(scan_needed(edit scanner, input.buffered(), limit), timebase))
+    prove tally.faults == faults_among(scanner.returned)
+    prove io.printed() == lines_of(scanner.returned, timebase)
     input.skip(input.buffered().size)
     if is_finished(scanner, limit, input.position()) { break }
+  }
+
+  prove every trace: List<u8> {
+    if io.holds(input.name, trace) {
+      wanted_bursts(trace, setup, limit) == bursts_in(scanner.seen, setup)
+        and wanted_samples(trace, limit) == wanted_samples(received, limit)
+    }
+  } by {
+    if received.is_prefix_of(trace) and has_stop(received, setup, limit) {
+      the_stop_is_final(received, trace, setup, limit)
+    }
   }
 
   last = scanner.last_frame()
@@ -196,6 +232,12 @@ fn decode_raw(edit input: io.Reader, setup: Setup, timebase: Timebase, limit: Si
     bursts_in(scanner.seen, setup),
     timebase,
   )
+  prove io.printed() == lines_of(followed_by(scanner.returned, last), timebase)
+  prove io.printed() == listing_of(bursts_in(scanner.seen, setup), timebase)
+  prove tally.frames == bursts_in(scanner.seen, setup).size
+  prove tally.faults == faults_among(followed_by(scanner.returned, last))
+  prove tally.faults == faults_in(bursts_in(scanner.seen, setup))
+  prove data_levels.has_changed() == data_changes_in(wanted_samples(received, limit), setup)
   Summary { tally, has_data_changed: data_levels.has_changed() }
 }
 
@@ -204,23 +246,31 @@ spec fn ended_listing_of(rows: [Row], setup: Setup) -> [u8] {
   listing_of(ended_bursts_in(trace_of(rows), setup), timebase_of(rows))
 }
 
+spec fn are_before_stop(rows: [Row], setup: Setup, until: Timestamp?) -> Bool {
+  is_before_stop(trace_of(rows), setup, limit_of(rows, until))
+}
+
 // Prints each piece's frames before it reads the next, and stops at a bad line as at a failed read.
 fn decode_csv(edit input: io.Reader, setup: Setup, until: Timestamp?) -> Summary {
+  proved require setup.gap >= 1
   proved require input.position() == 0 and input.end == system.no_limit
   proved require input.buffered().is_empty()
   claim never uses files except [files.read]
   claim never uses programs
 
-  // The file has no bad line, and the output is the listing of the raw trace that it stands for.
+  // The file has no bad line before any stop, and the output is the listing of the raw trace that
+  // its good rows stand for.
   claim every file: List<u8> {
     if succeeds and io.holds(old input.name, file) {
       table = table_of(file, setup)
       trace = trace_of(table.rows)
-      not table.is_bad
-        and io.printed() == listing_of(bursts_in(trace, setup), timebase_of(table.rows))
-        and result.tally.frames == bursts_in(trace, setup).size
-        and result.tally.faults == faults_in(bursts_in(trace, setup))
-        and result.has_data_changed == data_changes_in(trace, setup)
+      limit = limit_of(table.rows, until)
+      bursts = wanted_bursts(trace, setup, limit)
+      (not table.is_bad or has_stop(trace, setup, limit))
+        and io.printed() == listing_of(bursts, timebase_of(table.rows))
+        and result.tally.frames == bursts.size
+        and result.tally.faults == faults_in(bursts)
+        and result.has_data_changed == data_changes_in(wanted_samples(trace, limit), setup)
     }
   }
 
@@ -230,12 +280,14 @@ fn decode_csv(edit input: io.Reader, setup: Setup, until: Timestamp?) -> Summary
       table = table_of(file, setup)
       table.is_bad
         and bad.number == table.line_count
+        and are_before_stop(table.rows, setup, until)
         and io.printed() == ended_listing_of(table.rows, setup)
     }
   }
 
   // No line waits for more input. Each read asks for one more byte of an unfinished line, which is
-  // all that's kept, and by then every frame that the whole lines have ended has its line.
+  // all that's kept, and by then every frame that the whole lines have ended has its line. Nothing
+  // is read once the stop has been.
   claim before io.Reader.fill(reader, wanted) {
     wanted == reader.buffered().size + 1
       and not reader.buffered().has('\n')
@@ -245,6 +297,7 @@ fn decode_csv(edit input: io.Reader, setup: Setup, until: Timestamp?) -> Summary
           reader.position() <= file.size
             and is_whole_lines(file[..reader.position()])
             and not table_of(file[..reader.position()], setup).is_bad
+            and are_before_stop(table_of(file[..reader.position()], setup).rows, setup, until)
             and io.printed()
               == ended_listing_of(table_of(file[..reader.position()], setup).rows, setup)
         }
@@ -255,6 +308,7 @@ fn decode_csv(edit input: io.Reader, setup: Setup, until: Timestamp?) -> Summary
   claim every file: List<u8> {
     if fails Unreadable and io.holds(old input.name, file) {
       input.position() <= file.size
+        and are_before_stop(table_of(file[..input.position()], setup).rows, setup, until)
         and io.printed() == ended_listing_of(table_of(file[..input.position()], setup).rows, setup)
     }
   }
@@ -275,6 +329,7 @@ fn decode_csv(edit input: io.Reader, setup: Setup, until: Timestamp?) -> Summary
     }
 
     invariant player.scanner.setup == setup and player.played == table_of(parser.used, setup).rows
+    invariant player.until == until and not player.has_stopped
     invariant io.printed() == lines_of(player.scanner.returned, timebase_of(player.played))
     invariant tally.frames == player.scanner.returned.size
     invariant tally.faults == faults_among(player.scanner.returned)
@@ -322,7 +377,13 @@ fn decode_csv(edit input: io.Reader, setup: Setup, until: Timestamp?) -> Summary
   }
 
   prove every file: List<u8> {
-    if io.holds(input.name, file) { parser.used == file }
+    if io.holds(input.name, file) { is_enough_of(parser.used, file, setup, until) }
+  } by {
+    if parser.used.is_prefix_of(file)
+        and player.has_stopped
+        and (is_whole_lines(parser.used) or is_beyond_repair(parser.used, setup)) {
+      later_lines_are_unwanted(parser.used, file, setup, until)
+    }
   }
 
   last = player.scanner.last_frame()
@@ -334,13 +395,51 @@ fn decode_csv(edit input: io.Reader, setup: Setup, until: Timestamp?) -> Summary
   )
   spec rows = table_of(parser.used, setup).rows
   prove io.printed() == lines_of(followed_by(player.scanner.returned, last), timebase_of(rows))
-  prove io.printed() == listing_of(bursts_in(trace_of(rows), setup), timebase_of(rows))
+  spec bursts = wanted_bursts(trace_of(rows), setup, limit_of(rows, until))
+  prove io.printed() == listing_of(bursts, timebase_of(rows))
   prove tally.faults == faults_among(followed_by(player.scanner.returned, last))
-  prove tally.faults == faults_in(bursts_in(trace_of(rows), setup))
+  prove tally.faults == faults_in(bursts)
   Summary { tally, has_data_changed: player.data_levels.has_changed() }
 }
 
+// Whether a file's first text gives the same answer as all of it.
+spec fn is_enough_of(text: [u8], file: [u8], setup: Setup, until: Timestamp?) -> Bool {
+  (some_rows, rows) = (table_of(text, setup).rows, table_of(file, setup).rows)
+  limit = limit_of(rows, until)
+  (not table_of(file, setup).is_bad or has_stop(trace_of(rows), setup, limit))
+    and timebase_of(some_rows) == timebase_of(rows)
+    and limit_of(some_rows, until) == limit
+    and wanted_bursts(trace_of(some_rows), setup, limit)
+      == wanted_bursts(trace_of(rows), setup, limit)
+    and wanted_samples(trace_of(some_rows), limit) == wanted_samples(trace_of(rows), limit)
+}
+
+proof fn later_lines_are_unwanted(text: [u8], file: [u8], setup: Setup, until: Timestamp?) {
+  spec rows = table_of(text, setup).rows
+
+  require text.is_prefix_of(file) and (is_whole_lines(text) or is_beyond_repair(text, setup))
+  require has_stop(trace_of(rows), setup, limit_of(rows, until))
+
+  claim is_enough_of(text, file, setup, until)
+
+  if is_whole_lines(text) {
+    earlier_samples_stay(text, file, setup)
+  } else {
+    a_bad_line_is_final(text, file, setup)
+  }
+
+  the_stop_is_final(
+    trace_of(rows),
+    trace_of(table_of(file, setup).rows),
+    setup,
+    limit_of(rows, until),
+  )
+}
+
 proof fn lines_are_the_listing(player: Player) {
+  require not player.has_stopped
+  claim are_before_stop(player.played, player.scanner.setup, player.until)
+
   spec scanner = player.scanner
   spec timebase = timebase_of(player.played)
   claim lines_of(scanner.returned, timebase) == ended_listing_of(player.played, scanner.setup)
@@ -382,21 +481,23 @@ fn main() -> u8 {
   claim decode_raw.calls.size + decode_csv.calls.size <= 1
 
   // The trace is decoded as the options say.
-  claim before decode_raw(input, setup, timebase, _) {
+  claim before decode_raw(input, setup, timebase, limit) {
     any cli.read<Options>(_, _, _, _, _) returned options {
       format_of(options) is :raw
         and options.rate is some(rate)
         and is_setup_for(options, rate, setup)
         and timebase == :from_zero(rate)
+        and limit == samples_before(options.until?.time, timebase)
         and if options.trace?.path() is some(path) { input.name == path.display() }
     }
   }
 
-  claim before decode_csv(input, setup, _) {
+  claim before decode_csv(input, setup, until) {
     any cli.read<Options>(_, _, _, _, _) returned options {
       format_of(options) is :csv
         and options.rate is none
         and is_setup_for(options, 1_000_000_000, setup)
+        and until == options.until?.time
         and if options.trace?.path() is some(path) { input.name == path.display() }
     }
   }
@@ -404,24 +505,26 @@ fn main() -> u8 {
   // The output is the trace's listing and nothing else, and the exit code says whether it has
   // readings and no faults, from a data line on which the sensor was heard.
   claim every trace: List<u8> {
-    every decode_raw(input, setup, timebase, _) returned _ {
+    every decode_raw(input, setup, timebase, limit) returned _ {
       if io.holds(input.name, trace) {
-        is_success = is_clean(bursts_in(trace, setup)) and data_changes_in(trace, setup)
-        io.printed() == listing_of(bursts_in(trace, setup), timebase)
-          and result == if is_success { 0 } else { 1 }
+        bursts = wanted_bursts(trace, setup, limit)
+        is_success = is_clean(bursts) and data_changes_in(wanted_samples(trace, limit), setup)
+        io.printed() == listing_of(bursts, timebase) and result == if is_success { 0 } else { 1 }
       }
     }
   }
 
   // A CSV gives the same as the raw trace that it stands for, with the times moved.
   claim every file: List<u8> {
-    every decode_csv(input, setup, _) returned _ {
+    every decode_csv(input, setup, until) returned _ {
       if io.holds(input.name, file) {
         rows = table_of(file, setup).rows
         trace = trace_of(rows)
-        is_success = is_clean(bursts_in(trace, setup)) and data_changes_in(trace, setup)
-        not table_of(file, setup).is_bad
-          and io.printed() == listing_of(bursts_in(trace, setup), timebase_of(rows))
+        limit = limit_of(rows, until)
+        bursts = wanted_bursts(trace, setup, limit)
+        is_success = is_clean(bursts) and data_changes_in(wanted_samples(trace, limit), setup)
+        (not table_of(file, setup).is_bad or has_stop(trace, setup, limit))
+          and io.printed() == listing_of(bursts, timebase_of(rows))
           and result == if is_success { 0 } else { 1 }
       }
     }

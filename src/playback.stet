@@ -1,12 +1,16 @@
 // Scans the raw trace that a CSV file's rows stand for, without making that trace.
-import ./csv_format { is_in_order, levels_hold, timebase_of, trace_of }
+import ./csv_format { is_in_order, levels_hold, limit_of, timebase_of, trace_of }
 import ./csv_row { Row }
 import ./frame { Frame }
 import ./levels { Levels }
 import ./scanner { Scanner, Setup }
-import ./stopping { is_finished, needed_size }
+import ./stopping { follows, is_finished, needed_size }
 import ./timing { Timebase, Timestamp }
-import ./waveform { ended_bursts_in, records_all }
+import ./wanted {
+  a_short_trace_is_all_wanted, has_stop, nothing_is_left_out, safe_samples_are_wanted, safe_size,
+  the_rest_is_unwanted, the_stop_is_final, wanted_samples,
+}
+import ./waveform { ended_bursts_in, holding_adds_no_edge, records_all }
 
 pub type Player {
   pub readonly scanner: Scanner,
@@ -16,16 +20,24 @@ pub type Player {
   start: Timestamp? = none,                                    // The first row's time.
   pub readonly played: ProofOnly<List<Row>> = proof_only([]),  // The rows so far.
 }
+  claim @scanner.setup.gap >= 1
   claim is_in_order(@played) and @start == @played.first()?.time
-  claim @scanner.seen == trace_of(@played)
+  claim follows(@scanner.seen, trace_of(@played), @scanner.setup, limit_of(@played, @until))
+  claim @has_stopped == has_stop(trace_of(@played), @scanner.setup, limit_of(@played, @until))
   claim records_all(@scanner.returned, ended_bursts_in(@scanner.seen, @scanner.setup))
   claim @data_levels.has_been_low
-    == any sample in @scanner.seen { not has_bit(sample, @scanner.setup.data) }
+    == any sample in wanted_samples(trace_of(@played), limit_of(@played, @until)) {
+      not has_bit(sample, @scanner.setup.data)
+    }
   claim @data_levels.has_been_high
-    == any sample in @scanner.seen { has_bit(sample, @scanner.setup.data) }
+    == any sample in wanted_samples(trace_of(@played), limit_of(@played, @until)) {
+      has_bit(sample, @scanner.setup.data)
+    }
 
 pub fn Player.new(setup: Setup, until: Timestamp? = none) -> Player {
+  proved require setup.gap >= 1
   claim result.scanner.setup == setup
+    and result.until == until
     and result.scanner.returned.is_empty()
     and result.played.is_empty()
 
@@ -37,23 +49,35 @@ pub fn Player.new(setup: Setup, until: Timestamp? = none) -> Player {
 pub fn Player.play(edit self, rows: [Row]) -> List<Frame> {
   proved require is_in_order(@played + rows)
   claim @scanner.setup == old @scanner.setup and @played == old @played + rows
-  claim @scanner.returned == old @scanner.returned + result
+  claim @scanner.returned == old @scanner.returned + result and @until == old @until
 
   until = @until else return @play_early_rows(rows)
   count = rows.partition_point(row => row.time < until)
   var frames = @play_early_rows(rows[..count])
-  for row in rows[count..] { frames.append(@play_late_row(row, until)) }
+  for n, row in rows[count..] {
+    invariant @scanner.setup == old @scanner.setup and @until == old @until
+    invariant @played == old @played + rows[..count + n]
+    invariant @scanner.returned == old @scanner.returned + frames
+
+    frames.append(@play_late_row(row, until))
+  }
+
   frames
 }
 
 fn Player.play_early_rows(edit self, rows: [Row]) -> List<Frame> {
+  proved require if @until is some(until) {
+    every row in rows { row.time < until }
+  }
+
   proved require is_in_order(@played + rows)
   claim @scanner.setup == old @scanner.setup and @played == old @played + rows
-  claim @scanner.returned == old @scanner.returned + result
+  claim @scanner.returned == old @scanner.returned + result and @until == old @until
 
   var frames = List<Frame>()
   for n, row in rows {
     invariant @scanner.setup == old @scanner.setup and @played == old @played + rows[..n]
+    invariant @until == old @until
 
     frames.append(@play_row(row))
   }
@@ -62,11 +86,16 @@ fn Player.play_early_rows(edit self, rows: [Row]) -> List<Frame> {
 }
 
 fn Player.play_row(edit self, row: Row) -> List<Frame> {
+  proved require if @until is some(until) { row.time < until }
   proved require is_in_order(@played + [row])
   claim @scanner.setup == old @scanner.setup and @played == old @played + [row]
-  claim @scanner.returned == old @scanner.returned + result
+  claim @scanner.returned == old @scanner.returned + result and @until == old @until
 
   proof if @played.size > 0 { levels_hold(@played) }
+  proof if limit_of(@played + [row], @until) is some(limit) {
+    a_short_trace_is_all_wanted(trace_of(@played + [row]), @scanner.setup, limit)
+  }
+
   if @start is some(start) { @scanner.hold_until(row.time - start) } else { @start = row.time }
   @data_levels.add([row.sample], @scanner.setup.data)
   @played = proof_only(@played + [row])
@@ -75,19 +104,78 @@ fn Player.play_row(edit self, row: Row) -> List<Frame> {
 
 // A row at or after `until` matters only to a frame that's still under way.
 fn Player.play_late_row(edit self, row: Row, until: Timestamp) -> List<Frame> {
+  proved require is_in_order(@played + [row]) and @until == until and row.time >= until
+  claim @scanner.setup == old @scanner.setup and @played == old @played + [row]
+  claim @scanner.returned == old @scanner.returned + result and @until == old @until
+
+  proof if @played.size > 0 { levels_hold(@played) }
+  spec earlier = trace_of(@played)
   @played = proof_only(@played + [row])
   start = @start else row.time
   @start = start
   limit = max(until - start, 0)
   at = row.time - start
+  proof one_more_row(
+    @scanner.seen,
+    earlier,
+    at,
+    row.sample,
+    trace_of(@played),
+    @scanner.setup,
+    limit,
+  )
   var frames = List<Frame>()
   if at < needed_size(@scanner, limit) {
     @scanner.hold_until(at)
     frames = @scanner.scan([row.sample])
   }
 
+  prove follows(@scanner.seen, trace_of(@played), @scanner.setup, limit)
+  prove wanted_samples(trace_of(@played), limit)
+    == wanted_samples(earlier, limit)
+      + repeated_byte(earlier.last() else 0, max(limit - earlier.size, 0))
   @has_stopped = is_finished(@scanner, limit, at + 1)
   frames
+}
+
+// What a row that's at or after the limit does to a trace, of which `scanned` has been scanned.
+proof fn one_more_row(
+  scanned: [u8],
+  earlier: [u8],
+  at: Int,
+  sample: u8,
+  trace: [u8],
+  setup: Setup,
+  limit: Size,
+) {
+  require follows(scanned, earlier, setup, limit) and at >= limit and at >= earlier.size
+  require if earlier.is_empty() {
+    at == 0 and trace == [sample]
+  } else {
+    trace == earlier + repeated_byte(earlier[earlier.size - 1], at - earlier.size) + [sample]
+  }
+
+  claim if at < safe_size(scanned, setup, limit) {
+    scanned == earlier and follows(trace, trace, setup, limit)
+  } else {
+    follows(scanned, trace, setup, limit)
+  }
+
+  if has_stop(earlier, setup, limit) {
+    the_stop_is_final(earlier, trace, setup, limit)
+  } else if at < safe_size(scanned, setup, limit) {
+    safe_samples_are_wanted(scanned, trace, setup, limit)
+    nothing_is_left_out(trace, setup, limit)
+  } else {
+    spec held = trace[..max(safe_size(scanned, setup, limit), scanned.size)]
+    if scanned.size < held.size {
+      prove held == scanned + repeated_byte(scanned[scanned.size - 1], held.size - scanned.size)
+      holding_adds_no_edge(scanned, held.size - scanned.size, setup)
+      safe_samples_are_wanted(scanned, held, setup, limit)
+    }
+
+    the_rest_is_unwanted(held, trace, setup, limit)
+  }
 }
 
 // Before the first row there are no frames, so any start will do.

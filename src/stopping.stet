@@ -4,10 +4,31 @@
 // A frame that's under way at the limit is scanned to its end, since only then is it known to be
 // whole. No later frame is begun, so every frame that the scanner finds is wanted.
 import ./frame { Frame, edges_per_frame }
-import ./scanner { Scanner }
+import ./scanner { Scanner, Setup }
+import ./wanted {
+  has_stop, is_all_wanted, nothing_is_left_out, safe_samples_are_wanted, safe_size,
+  the_rest_is_unwanted, wanted_bursts, wanted_samples,
+}
+import ./waveform { bursts_in, ended_bursts_in, records_all }
+
+// Whether just the wanted bursts of a trace have been scanned, and all of it until the stop.
+pub spec fn follows(scanned: [u8], trace: [u8], setup: Setup, limit: Size?) -> Bool {
+  is_all_wanted(scanned, setup, limit)
+    and bursts_in(scanned, setup) == wanted_bursts(trace, setup, limit)
+    and scanned.size <= trace.size
+    and (scanned == trace or has_stop(trace, setup, limit))
+    and if limit is some(size) {
+      has_stop(trace, setup, limit)
+        == (trace.size > size and trace.size >= safe_size(scanned, setup, size))
+    }
+}
 
 // Returns how long the scanned trace has to be, unless another edge comes before then.
 pub fn needed_size(scanner: Scanner, limit: Size) -> i128 {
+  claim result >= limit
+  claim max(result, scanner.seen.size)
+    == max(safe_size(scanner.seen, scanner.setup, limit), scanner.seen.size)
+
   frame = scanner.last_frame() else return limit
   gap = i128(scanner.setup.gap)
 
@@ -18,24 +39,59 @@ pub fn needed_size(scanner: Scanner, limit: Size) -> i128 {
 
 // Whether the stop has come, once this many samples have been read and the needed ones scanned.
 pub fn is_finished(scanner: Scanner, limit: Size?, read_size: Int) -> Bool {
+  claim if read_size >= scanner.seen.size {
+    result
+      == (limit is some(size)
+        and read_size > size
+        and read_size >= safe_size(scanner.seen, scanner.setup, size))
+  }
+
   limit is some(size) and read_size > size and read_size >= needed_size(scanner, size)
 }
 
 // Scans what's needed of the trace's next piece, and returns the frames that a rest has now ended.
 pub fn scan_needed(edit scanner: Scanner, samples: [u8], limit: Size?) -> List<Frame> {
+  proved require is_all_wanted(scanner.seen, scanner.setup, limit)
+  proved require records_all(scanner.returned, ended_bursts_in(scanner.seen, scanner.setup))
+  spec trace = old scanner.seen + samples
+  claim scanner.setup == old scanner.setup and scanner.returned == old scanner.returned + result
+  claim records_all(scanner.returned, ended_bursts_in(scanner.seen, scanner.setup))
+  claim follows(scanner.seen, trace, scanner.setup, limit)
+
   size = limit else return scanner.scan(samples)
   var frames = List<Frame>(), at: Size = 0
   loop {
+    invariant at <= samples.size and scanner.seen == old scanner.seen + samples[..at]
+    invariant scanner.setup == old scanner.setup
+      and scanner.returned == old scanner.returned + frames
+    invariant records_all(scanner.returned, ended_bursts_in(scanner.seen, scanner.setup))
+    invariant is_all_wanted(scanner.seen, scanner.setup, limit)
+
     count = min(needed_size(scanner, size) - scanner.position, i128(samples.size - at))
-    if count <= 0 { return frames }
-    frames.append(scanner.scan(samples[at..at + Int(count)]))
-    at += Int(count)
+    if count <= 0 { break }
+    piece = samples[at..at + Int(count)]
+    proof safe_samples_are_wanted(scanner.seen, scanner.seen + piece, scanner.setup, size)
+    frames.append(scanner.scan(piece))
+    at += piece.size
   }
+
+  proof nothing_is_left_out(scanner.seen, scanner.setup, limit)
+  proof if at < samples.size {
+    the_rest_is_unwanted(scanner.seen, trace, scanner.setup, size)
+  }
+
+  frames
 }
 
 // Returns the part of a piece that's before the limit, given how many samples came before the
 // piece.
 pub fn before_limit(samples: [u8], position: Size, limit: Size?) -> [u8] {
+  claim every earlier: List<u8> {
+    if earlier.size == position {
+      wanted_samples(earlier + samples, limit) == wanted_samples(earlier, limit) + result
+    }
+  }
+
   size = limit else return samples
   samples.first_items(max(size - position, 0))
 }
