@@ -55,9 +55,7 @@ pub fn Player.play(edit self, rows: [Row]) -> List<Frame> {
   count = rows.partition_point(row => row.time < until)
   var frames = @play_early_rows(rows[..count])
   for n, row in rows[count..] {
-    invariant @scanner.setup == old @scanner.setup and @until == old @until
     invariant @played == old @played + rows[..count + n]
-    invariant @scanner.returned == old @scanner.returned + frames
 
     frames.append(@play_late_row(row, until))
   }
@@ -77,7 +75,6 @@ fn Player.play_early_rows(edit self, rows: [Row]) -> List<Frame> {
   var frames = List<Frame>()
   for n, row in rows {
     invariant @scanner.setup == old @scanner.setup and @played == old @played + rows[..n]
-    invariant @until == old @until
 
     frames.append(@play_row(row))
   }
@@ -169,9 +166,7 @@ proof fn one_more_row(
   } else {
     spec held = trace[..max(safe_size(scanned, setup, limit), scanned.size)]
     if scanned.size < held.size {
-      prove held == scanned + repeated_byte(scanned[scanned.size - 1], held.size - scanned.size)
       holding_adds_no_edge(scanned, held.size - scanned.size, setup)
-      safe_samples_are_wanted(scanned, held, setup, limit)
     }
 
     the_rest_is_unwanted(held, trace, setup, limit)

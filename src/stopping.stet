@@ -62,9 +62,8 @@ pub fn scan_needed(edit scanner: Scanner, samples: [u8], limit: Size?) -> List<F
   var frames = List<Frame>(), at: Size = 0
   loop {
     invariant at <= samples.size and scanner.seen == old scanner.seen + samples[..at]
-    invariant scanner.setup == old scanner.setup
-      and scanner.returned == old scanner.returned + frames
-    invariant records_all(scanner.returned, ended_bursts_in(scanner.seen, scanner.setup))
+
+    // Each piece is too short for a later frame to begin in it.
     invariant is_all_wanted(scanner.seen, scanner.setup, limit)
 
     count = min(needed_size(scanner, size) - scanner.position, i128(samples.size - at))

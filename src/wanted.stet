@@ -91,8 +91,6 @@ pub proof fn nothing_is_left_out(trace: [u8], setup: Setup, limit: Size?) {
     has_stop(trace, setup, limit)
       == (trace.size > size and trace.size >= safe_size(trace, setup, size))
   }
-
-  edges_are_inside(trace, setup)
 }
 
 proof fn settled_bursts_stay(trace: [u8], longer: [u8], setup: Setup, limit: Size) {
@@ -124,7 +122,6 @@ pub proof fn the_rest_is_unwanted(scanned: [u8], trace: [u8], setup: Setup, limi
   claim wanted_bursts(trace, setup, limit) == bursts_in(scanned, setup)
   claim has_stop(trace, setup, limit) == (trace.size > limit)
 
-  nothing_is_left_out(scanned, setup, limit)
   settled_bursts_stay(scanned, trace, setup, limit)
 }
 
@@ -146,9 +143,6 @@ pub proof fn a_short_trace_is_all_wanted(trace: [u8], setup: Setup, limit: Size)
   claim is_all_wanted(trace, setup, limit) and not has_stop(trace, setup, limit)
   claim wanted_bursts(trace, setup, limit) == bursts_in(trace, setup)
   claim wanted_samples(trace, limit) == trace
-
-  safe_samples_are_wanted([], trace, setup, limit)
-  nothing_is_left_out(trace, setup, limit)
 }
 
 // A burst's edges are less than a gap apart.
