@@ -105,4 +105,5 @@
   SECONDS. One after the stop isn't reported.
 - The check for a dead data line goes by the samples before SECONDS, even if a frame goes on after it.
   With the option, its message and the one for no frames always end in `never changes before --until`.
+- Input is read in pieces, so some that follows the stop may be taken from a pipe.
 - A trace that ends sooner isn't an error, and gives the same lines and exit code as without the option.

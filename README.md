@@ -133,7 +133,7 @@ There's no checksum, so a wrong reading can still say `ok`. That can happen if:
 
 Here a frame is any run of clock edges between two rests, and the trace's start and end count as
 rests. For CSV, the trace is the raw one that the rows stand for. If the trace is read to its end, with
-no bad line, and the output can be written:
+no bad line and no `--until`, and the output can be written:
 
 - The output is one line for each frame, in order, and nothing else, however the trace arrives. The
   channels, gap and raw rate are those in the options, with the gap rounded up to whole samples.
@@ -154,7 +154,17 @@ the exit code is 2. If a line or the help can't be written, it's 3 or 141.
 A CSV's rows are just those that NOTES.md's rules give, with each time read exactly and then rounded
 down. The tool stops for a bad line only if the file has one, and it finds the first, by its number.
 Then the exit code is 2, and the output is the lines of the frames that a rest had ended by the last
-good row, whatever is in or after the bad line. A file with a bad line never gives 0 or 1.
+good row, whatever is in or after the bad line. A file with a bad line never gives 0 or 1, unless
+`--until`'s stop comes before it.
+
+With `--until`, if the trace is read to its stop or its end, and the output can be written:
+
+- The lines and the exit code are as above, for just the frames and the data's samples that are before
+  SECONDS. They depend on the trace alone, and not on how it arrives or what follows the stop.
+- Each of those frames gets the line that it would without the option. The one exception is a frame
+  that goes on for over 48 gaps after SECONDS. It has too many edges either way, but fewer are counted.
+- The tool never asks for more input once it has read the stop, and it reports a bad line or a failed
+  read only before that. No frame at or after SECONDS has a line, even then.
 
 The fast scan, which takes 64 samples at a time and jumps between their edges, gives the same frames
 as the plain scan of every sample, and so the same words.
@@ -170,15 +180,16 @@ that are checked at run time.
   one that's overwritten can give a mix of old and new readings, with no warning.
 - They show which number is printed as a value, but not its digits, which Stet's library writes.
 - They're about the protocol as src/waveform.stet defines it, and the lines as src/listing.stet
-  does. NaN is defined in src/reading.stet, time in src/timing.stet, and CSV in src/csv_format.stet.
-  No proof can say that a real sensor or analyzer works that way. That rests on the owner's word,
-  which NOTES.md records as rules.
+  does. NaN is defined in src/reading.stet, time in src/timing.stet, CSV in src/csv_format.stet,
+  and `--until` in src/wanted.stet. No proof can say that a real sensor or analyzer works that way.
+  That rests on the owner's word, which NOTES.md records as rules.
 
 ## What's only tested
 
 - A value's digits. The text of all 65,536 words is compared with a model that works in whole numbers.
 - Parsing the command line, its defaults, the help's text, and reading standard input when no file is
   named. So is choosing the format, from `--format` or the file's name.
+- That `--until` reads its time as a CSV does, and that the process ends while its pipe is still open.
 - That no more lines are printed once a failed read has been reported.
 - The messages on standard error, including those of a dead data line and a bad line, and which of 3
   and 141 a failed write gives.
@@ -188,7 +199,9 @@ The tests also compare the whole command with a model on noisy traces, interrupt
 fail a read after every sample of a short trace and at each call to the disk. They run the built
 program on every word in each mode, on a 4 GiB trace, and on a file that shrinks while it's read. For
 CSV, they compare drawn captures with their raw traces, with and without a bad line, end or fail a read
-after every byte, and run every word in a file that spans the longest possible time.
+after every byte, and run every word in a file that spans the longest possible time. For `--until`, they
+put its time at each sample of a short trace, fail a read on either side of the stop, and compare drawn
+captures with their lines without the option.
 
 ## What's checked at run time
 
