@@ -1008,10 +1008,11 @@ test "a bad line after --until's time counts if a frame is still under way" {
 }
 
 // What --until should give for a capture, from the tool's answer without it. This follows the words
-// of the ticket. A drawn frame is far shorter than 48 gaps.
+// of NOTES.md, by which no frame is followed for more than 48 gaps.
 fn model_until(capture: Capture, limit: Int) -> CommandResult {
-  whole = run_on(Pipe { pieces: [capture.samples] }, "--rate 1000000000 {capture.options}")
-  lines = whole.stdout.lines().filter(line => line[..11] < in_seconds(limit))
+  followed = capture.samples.first_items(limit + 48 * 1000)
+  usual = run_on(Pipe { pieces: [followed] }, "--rate 1000000000 {capture.options}")
+  lines = usual.stdout.lines().filter(line => line[..11] < in_seconds(limit))
   words = capture.options.words().list()
   (clock, data) = (words[3], words[5])
   channel = data.to_int() else panic("a channel is a number")
@@ -1031,11 +1032,7 @@ fn model_until(capture: Capture, limit: Int) -> CommandResult {
   }
 }
 
-test "--until keeps just the earlier lines, for raw and CSV, however the bytes arrive" (
-  bursts: [Burst],
-  start: i32,
-  seed: u64,
-) {
+fn check_until(bursts: [Burst], start: Int, seed: u64) {
   var rng = random.new(seed)
   capture = draw_capture(bursts, start, edit rng)
 
@@ -1055,4 +1052,16 @@ test "--until keeps just the earlier lines, for raw and CSV, however the bytes a
     Pipe { pieces: csv },
     "--format csv {capture.options} --until {in_seconds(start + limit)}",
   ) == CommandResult { ..expected, stdout: moved_by(start, expected.stdout) }
+}
+
+test "--until keeps just the earlier lines, for raw and CSV, however the bytes arrive" (
+  bursts: [Burst],
+  start: i32,
+  seed: u64,
+) {
+  check_until(bursts, start, seed)
+}
+
+test "frames that run together for over 48 gaps are cut at the same edge in raw and CSV" {
+  check_until(List.filled(each(55, 200), Burst { length: :whole, rest: 0 }), 0, 8)
 }
