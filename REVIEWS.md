@@ -46,3 +46,54 @@ The owner had 1 and 6 mended and kept the other six, which NOTES.md has as rules
 7. **An infinity is `ok`, and so is a status byte with any of its upper six bits set.** Kept.
 8. **Negative zero prints as `0`,** and 83 tiny negative values push the fault one place to the right.
    That matters only to a script that needs the sign of zero, or cuts lines by position. Kept.
+
+## Second independent review, 2027-01-07, after CSV and `--until`
+
+Tried on the built program:
+- 6,000 generated traces, half raw and half CSV, against a model written for the review. Most had
+  `--until` on or beside an edge, a rest's end or the bound of 48 gaps, and some had a bad line. Each was
+  read from a file, and from a pipe in uneven pieces that stayed open after the stop. All the times, bits,
+  faults and exit codes agreed, and the file and the pipe gave the same output.
+- Odd spellings and limits of `--until`, with the largest `--rate` and `--gap`, and odd file names.
+- `--until` on named and nonblocking pipes, a terminal that hangs up, a socket that's reset, and a file
+  that's cut or extended while it's read. Signals before the stop.
+- CSV that's repeated, UTF-16, gzipped or ended by CRs, or has decimal commas, two headers or no times,
+  and the tool's own output. Each is refused at a line, with exit code 2.
+- 200 MB of rows with 4,000 fields, of times with 4,000 decimals, or of empty lines, and 5 million rows
+  that are each a frame. Each took under 2 s and 2 MB, with `--until` and without.
+
+### Bugs
+None found.
+
+### Gaps, for the owner to decide
+README.md and NOTES.md allow each of these. The first two give exit code 0 with no warning, and the
+others fail a good sensor or give no verdict. Below, `one` stands for `head -90 examples/bench.csv`,
+which is a good frame from -0.0002 to -0.000012.
+
+1. **One damaged time can end a CSV early, as a pass.** A row that jumps ahead reaches SECONDS, and only
+   the next row would show that it's wrong. This prints one line and exits with 0, so the NaN and the
+   broken frame in the next 2 ms are never seen. Without `--until`, it exits with 2 at line 92.
+
+       sed '91s/^0/9/' examples/bench.csv | tmp/halfdecode --format csv --until 2
+
+2. **A sensor that dies after one frame passes.** This has one reading and then two seconds of nothing,
+   and exits with 0. So does a capture that ends there, as the ticket asked, or a file that's still being
+   written. A test station has to count the lines as well.
+
+       (head -c 500 examples/bench.bin; cat /dev/zero) | tmp/halfdecode --rate 1000000 --until 2
+
+3. **What comes just after SECONDS can fail a frame that had all its edges before it.** The tool reads on
+   until that frame's rest is complete, where the ticket says to stop. This is NOTES.md's open question.
+   With `--format csv --until 0`:
+   - `one`, and then noise in the rows `0.00005,1,0` and `0.00006,0,0`, gives `too many edges (50, not
+     48)` and exit code 1. So to leave out a switch-off, put SECONDS before the last frame if the noise
+     comes within a gap of it.
+   - `one`, `0.00005,0,0` and a line of junk gives no reading and exit code 2, though a good row had
+     reached SECONDS.
+   - `one` and `0.00005,0,0`, on a pipe that then stays silent, gives no line and doesn't exit.
+4. **A live CSV from a dead sensor gets no verdict.** Its analyzer sends no row, so SECONDS never comes.
+   With `one` on an open pipe and `--until 0.0001`, the tool printed nothing and waited until it was
+   killed. A test station needs its own timeout.
+5. **A good reading can come with "the data never changes".** That's when SECONDS is in the first frame,
+   before the data's first change. `--until -0.000199 examples/bench.csv` prints `21.5  ok`, and then that
+   message, with exit code 1. The ticket asked for this.
