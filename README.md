@@ -148,23 +148,27 @@ no bad line and no `--until`, and the output can be written:
   low in another. Otherwise it's 1.
 
 Whenever the tool waits for more of the trace, it has printed the line of every frame that a rest has
-ended, and no others. They're the first lines that the whole trace would give. If that read fails,
-the exit code is 2. If a line or the help can't be written, it's 3 or 141.
+ended, and no others. Nothing later in the trace can change those lines. If a read fails, the exit code
+is 2. If a line or the help can't be written, it's 3 or 141.
 
-A CSV's rows are just those that NOTES.md's rules give, with each time read exactly and then rounded
-down. The tool stops for a bad line only if the file has one, and it finds the first, by its number.
-Then the exit code is 2, and the output is the lines of the frames that a rest had ended by the last
-good row, whatever is in or after the bad line. A file with a bad line never gives 0 or 1, unless
-`--until`'s stop comes before it.
+For CSV:
 
-With `--until`, if the trace is read to its stop or its end, and the output can be written:
+- The rows are just those that NOTES.md's rules give, with each time read exactly and then rounded down.
+- A line is called bad only if it's the file's first bad one. The exit code is then 2, and the output is
+  the lines of the frames that a rest had ended by the last good row.
+- A file with a bad line never gives 0 or 1, unless `--until`'s stop comes before that line.
 
-- The lines and the exit code are as above, for just the frames and the data's samples that are before
-  SECONDS. They depend on the trace alone, and not on how it arrives or what follows the stop.
-- Each of those frames gets the line that it would without the option. The one exception is a frame
-  that goes on for over 48 gaps after SECONDS. It has too many edges either way, but fewer are counted.
-- The tool never asks for more input once it has read the stop, and it reports a bad line or a failed
-  read only before that. No frame at or after SECONDS has a line, even then.
+With `--until`, the stop is where the trace reaches SECONDS. If a frame is under way then, it's where
+that frame's rest is complete, but at most 48 gaps later.
+
+- If the trace is read to its stop or its end, and the output can be written, the lines and the exit
+  code are as above, for just the frames that begin before SECONDS. Only a change of the data before
+  SECONDS counts. How the trace arrives, and what follows the stop, make no difference.
+- Each of those frames gets the line that it would without the option, so noise just after SECONDS can
+  still break the last one. A frame that goes on for over 48 gaps after SECONDS has too many edges either
+  way, but fewer are counted.
+- Decoding asks for no more input after the stop, and a bad line or a failed read counts only before it.
+- No frame that begins at or after SECONDS gets a line, even if a line is bad or a read fails.
 
 The fast scan, which takes 64 samples at a time and jumps between their edges, gives the same frames
 as the plain scan of every sample, and so the same words.
@@ -176,6 +180,8 @@ that are checked at run time.
 
 - They start from the parsed options and the bytes that are read, and end at the bytes that are
   handed to standard output. They trust Stet's library, and assume that memory doesn't run out.
+- They say what the tool has printed and which code it gives if it exits, but not that it does exit.
+  That's only tested, at the end of a trace and at `--until`'s stop with the pipe still open.
 - They assume that the file isn't changed while it's read. One that shrinks gives exit code 2, but
   one that's overwritten can give a mix of old and new readings, with no warning.
 - They show which number is printed as a value, but not its digits, which Stet's library writes.
@@ -189,7 +195,7 @@ that are checked at run time.
 - A value's digits. The text of all 65,536 words is compared with a model that works in whole numbers.
 - Parsing the command line, its defaults, the help's text, and reading standard input when no file is
   named. So is choosing the format, from `--format` or the file's name.
-- That `--until` reads its time as a CSV does, and that the process ends while its pipe is still open.
+- That `--until` reads its time as a CSV does.
 - That no more lines are printed once a failed read has been reported.
 - The messages on standard error, including those of a dead data line and a bad line, and which of 3
   and 141 a failed write gives.
