@@ -97,3 +97,65 @@ which is a good frame from -0.0002 to -0.000012.
 5. **A good reading can come with "the data never changes".** That's when SECONDS is in the first frame,
    before the data's first change. `--until -0.000199 examples/bench.csv` prints `21.5  ok`, and then that
    message, with exit code 1. The ticket asked for this.
+
+## Third independent review, 2027-01-07, where the second didn't look
+
+Tried on the built program:
+- Every word in each mode, with the clock resting low and high, and the opposite bit on each unused edge.
+  The bits, times and values agreed with Python's half floats, and no value had a digit to spare.
+- The build from before `--until`, on both examples cut at every byte and on 6,000 damaged CSVs. The
+  answers were the same. So was the speed, within the noise, on dense and sparse raw traces and on CSV.
+- 1,500 gaps spelled in four units, each with edges a nanosecond short of the gap and exactly at it.
+- Waits of 330 seconds: in a pipe, for a named pipe's writer, and for the output's reader.
+- A file that's cut or extended while it's read as standard input, from its start or from partway.
+- Files in /proc and /sys, devices, CSV typed at a terminal, a closed or full standard error, low limits on
+  the stack, open files and file size, stopping and continuing, and four runs that share one log.
+
+### Bugs
+1. **A file on standard input that's already partly read can shrink unnoticed, and then pass.** It's
+   rare, since it takes a script that skips a preamble or a header, and a file that's cut meanwhile, as
+   by the next export. Here the file's only faults are at its end:
+
+       python3 -c "b = open('examples/bench.bin', 'rb').read(); open('tmp/t', 'wb').write(b[:1300] * 20000 + b)"
+       (head -c 1 > /dev/null; tmp/halfdecode --rate 1000000; echo "exit $?" >&2) < tmp/t |
+         (sleep 1; : > tmp/t; wc -l)
+
+   This should exit with 2. README.md says that a file "that shrinks gives exit code 2", and NOTES.md's
+   rule 6 is that incomplete output never comes with 0 or 1. It printed 1,257 of the 60,006 lines, gave no
+   message, and exited with 0. With `head -c 0` it exits with 2, and with no cut, 1. The cut is also missed
+   with `--until`, and in a CSV whose header was skipped. And such a file is read past its first size if it
+   grows, where README.md says that it's "read only as far as it had got at the start".
+
+### Gaps, for the owner to decide
+README.md and NOTES.md allow each of these. The first two give a wrong reading that says `ok`, with exit
+code 0.
+
+1. **One lost row of a CSV can change a reading.** The next row shows the clock's new level too, so the
+   edge moves there and takes the next bit, and there are still 48. Of the 88 rows that can be dropped from
+   the example's first frame, 18 gave a wrong reading, 8 broke the frame and 62 left its reading alone. This
+   prints `-21.5  ok` for 21.5:
+
+       sed 27d examples/bench.csv | tmp/halfdecode --format csv --until 0
+
+2. **A data line that dies partway passes.** This has it low after the first frame. The next three read as
+   `0  ok`, including the one that was a NaN. Counting the lines doesn't catch it.
+
+       (head -c 500 examples/bench.bin; tail -c +501 examples/bench.bin | head -c 1200 | tr '\2\3' '\0\1') |
+         tmp/halfdecode --rate 1000000
+
+3. **A live capture that begins inside a frame fails a good sensor.** `--until` finishes a frame at the
+   stop, but nothing leaves out one that the start cuts. With the example's timing, 188 of 400 starting
+   points gave exit code 1. So a test station has to start its capture in a rest, or before the sensor.
+   This begins with `too few edges (22, not 48)`:
+
+       tail -c +301 examples/bench.bin | tmp/halfdecode --rate 1000000 --until 0.001
+
+4. **A second run on the same pipe misses whatever the first read past its stop.** Here the first takes the
+   other three frames, with both faults, and the second says that the clock never changes. So each verdict
+   needs its own capture.
+
+       cat examples/bench.bin |
+         (tmp/halfdecode --rate 1000000 --until 0.00105; tmp/halfdecode --rate 1000000)
+
+5. **When a file is seen to shrink, the message is `it's busy`.** The exit code is rightly 2, but the words
+   don't tell a technician that the capture was cut.
