@@ -464,6 +464,17 @@ test "whichever call the disk fails, the user gets the first lines and is told" 
   })
 }
 
+test "a read of a file that wasn't cut keeps its own reason for failing" with scenarios {
+  with_tool(() => {
+    scenarios.write_file("in", pulses(0x00_4d60))
+    for reason in system.FsError.all {
+      Disk.read_at_yielding.answer_next(:failed(reason))
+      expect run_command("--rate 1000000 in")
+        == CommandResult { exit_code: 2, stderr: "halfdecode: {io.error("in", reason)}\n" }
+    }
+  })
+}
+
 // One clock edge of a frame, at a time in nanoseconds.
 data Change { time: Int, clock: Int, data: Int }
 

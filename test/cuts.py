@@ -1,0 +1,119 @@
+#!/usr/bin/env python3
+"""Changes a file while the built program, $PROGRAM, is reading it, and checks the verdict.
+
+If the change leaves all of the wanted trace to be read, the answer is the one that a pipe gives.
+Otherwise the exit code is 2, the message says so, and each line is one of that answer's.
+"""
+import itertools
+import os
+import random
+import select
+import subprocess
+
+NAME = 'a "capture"'
+WAYS = ["named", "redirected"]
+
+# These lone edges are in the first piece that's read, and have more lines than the output's pipe
+# holds. So the program waits there until the file has been changed.
+OPENING = b"\0\0\1\1" * 75 + bytes(4)
+FRAME = b"\1\0" * 23 + b"\3\2" + bytes(4)
+
+
+class Capture:
+    """A file in which sample N is at N microseconds. `stop` is a sample in a rest, or None."""
+
+    def __init__(self, format, frames, stop=None):
+        samples = OPENING + FRAME * frames
+        self.command = [os.environ["PROGRAM"], "--format", format, "--gap", "2us"]
+        if format == "raw":
+            self.command += ["--rate", "1000000"]
+            pieces = [bytes([sample]) for sample in samples]
+        else:
+            pieces = [b"0.%06d,%d,%d\n" % (n, s & 1, s >> 1) for n, s in enumerate(samples)]
+        if stop is not None:
+            self.command += ["--until", "0.%06d" % stop]
+        self.contents = b"".join(pieces)
+        self.wanted_size = len(self.contents if stop is None else b"".join(pieces[: stop + 1]))
+        piped = subprocess.run(self.command, input=self.contents, capture_output=True)
+        self.answer = (piped.returncode, piped.stdout, piped.stderr)
+
+
+def run_and_change(capture, way, change):
+    """Calls `change` with the file and the offset of its trace, once that's begun to be read."""
+    with open(NAME, "w+b", buffering=0) as file, open(NAME, "rb") as stdin:
+        file.write(capture.contents)
+        run = subprocess.Popen(
+            capture.command + ([NAME] if way == "named" else []),
+            stdin=subprocess.DEVNULL if way == "named" else stdin,
+            stdout=subprocess.PIPE,
+            stderr=subprocess.PIPE,
+            pipesize=4096,
+        )
+        assert select.select([run.stdout], [], [], 60)[0]
+        change(file, 0)
+        stdout, stderr = run.communicate(timeout=60)
+    return run.returncode, stdout, stderr
+
+
+def expect_whole(capture, way, change):
+    answer = run_and_change(capture, way, change)
+    assert answer == capture.answer, (capture.command[1:], way, answer[0], answer[2])
+
+
+def expect_cut(capture, way, change):
+    code, stdout, stderr = run_and_change(capture, way, change)
+    name = rb"a \x22capture\x22" if way == "named" else b"standard input"
+    message = b'halfdecode: "%s": it got shorter while it was read\n' % name
+    assert (code, stderr) == (2, message), (capture.command[1:], way, code, stderr)
+    assert stdout.endswith(b"\n") and capture.answer[1].startswith(stdout)
+
+
+def cut_to(size):
+    return lambda file, start: file.truncate(start + size)
+
+
+def empty(file, _):
+    file.truncate(0)
+
+
+def remove(file, _):
+    os.remove(NAME)
+
+
+def replace_by(size):
+    def change(file, _):
+        os.remove(NAME)
+        with open(NAME, "wb") as other:
+            other.truncate(size)
+
+    return change
+
+
+def both(first, second):
+    return lambda file, start: (first(file, start), second(file, start))
+
+
+def a_cut_fails_just_if_it_takes_some_of_the_wanted_trace(format, rng):
+    stop = len(OPENING) + len(FRAME) * rng.randrange(1000, 2000) - 1
+    for capture, way in itertools.product([Capture(format, 3000, at) for at in [None, stop]], WAYS):
+        size, wanted_size = len(capture.contents), capture.wanted_size
+        for kept in [0, 1, wanted_size - 1, *rng.sample(range(wanted_size), 8)]:
+            expect_cut(capture, way, cut_to(kept))
+        for kept in [wanted_size, size, rng.randint(wanted_size, size)]:
+            expect_whole(capture, way, cut_to(kept))
+
+        # What counts is the file that was opened, whatever has its name by now.
+        expect_cut(capture, way, empty)
+        for move in [remove, replace_by(1), replace_by(2 * size)]:
+            expect_whole(capture, way, move)
+            expect_cut(capture, way, both(move, empty))
+
+
+def a_cut_takes_nothing_once_all_is_read(format):
+    for way in WAYS:
+        expect_whole(Capture(format, 0), way, empty)
+
+
+for format in ["raw", "csv"]:
+    a_cut_fails_just_if_it_takes_some_of_the_wanted_trace(format, random.Random(format))
+    a_cut_takes_nothing_once_all_is_read(format)
