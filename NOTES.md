@@ -40,6 +40,8 @@
 - A raw trace has a byte for each sample and a bit for each channel. It has no times in it, so `--rate`
   is required. CSV has its own, so it refuses `--rate`, with exit code 2.
 - A file that's rewritten or grows while it's read isn't noticed.
+- A file that's cut before the wanted trace has been read is a failed read. Its message is
+  `halfdecode: "t.bin": it got shorter while it was read`, with `"standard input"` for a redirected file.
 - An edge is at the first sample that shows the clock's new level, and the data is read from that
   same sample. A trace's first sample is never an edge.
 - The clock may rest high or low. Bit N is on a frame's Nth rising or Nth falling edge either way.

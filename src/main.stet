@@ -19,6 +19,7 @@ import ./listing { faults_in, is_clean, listing_of }
 import ./playback { Player }
 import ./report { Tally, faults_among, frames_give_the_listing, lines_of }
 import ./scanner { Channel, Scanner, Setup, followed_by }
+import ./shrinking { is_due_to_a_cut }
 import ./stopping { before_limit, follows, is_finished, scan_needed }
 import ./timing { Rate, Timebase, Timestamp, is_rounded_up, nanoseconds_per_second, samples_before }
 import ./wanted { has_stop, the_stop_is_final, wanted_bursts, wanted_samples }
@@ -453,6 +454,14 @@ fn print(lines: Str) {
   if not lines.is_empty() { io.write_stdout(lines) }
 }
 
+fn report_failed_read(cause: io.Error, input: io.Reader, path: Path?) -> u8 {
+  if is_due_to_a_cut(cause, input, path) {
+    io.report(2, "halfdecode: {quoted_line(input.name)}: it got shorter while it was read")
+  } else {
+    io.report(2, "halfdecode: {cause}")
+  }
+}
+
 fn report_failed_write(cause: io.Error) -> u8 {
   if cause.reason is :closed { return 141 }  // As SIGPIPE would, after `| head`.
   io.report(3, "halfdecode: the output is incomplete: {cause}")
@@ -578,7 +587,7 @@ fn main() -> u8 {
   } catch e {
     return match e {
       BadLine(bad) => io.report(2, "halfdecode: line {bad.number}: {bad.problem}")
-      Unreadable(unreadable) => io.report(2, "halfdecode: {unreadable.cause}")
+      Unreadable(unreadable) => report_failed_read(unreadable.cause, input, options.trace?.path())
       io.Error(cause) => report_failed_write(cause)
     }
   }
