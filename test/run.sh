@@ -125,3 +125,9 @@ empty_after_a_line() {
 make_long_capture
 ("$PROGRAM" --rate 1000000 t.bin || echo "exit $?" >&2) 2> err | empty_after_a_line
 printf '%s\n' 'halfdecode: "t.bin": it got shorter while it was read' 'exit 2' | diff - err
+
+# The same goes for one whose first byte a script has skipped.
+make_long_capture
+(head -c 1 > /dev/null; "$PROGRAM" --rate 1000000 || echo "exit $?" >&2) < t.bin 2> err |
+  empty_after_a_line
+printf '%s\n' 'halfdecode: "standard input": it got shorter while it was read' 'exit 2' | diff - err
