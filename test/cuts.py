@@ -11,7 +11,8 @@ import select
 import subprocess
 
 NAME = 'a "capture"'
-WAYS = ["named", "redirected"]
+WAYS = ["named", "redirected", "open to write", "one byte skipped", "much skipped"]
+SKIPPED = {"one byte skipped": 1, "much skipped": 1 << 20}
 
 # These lone edges are in the first piece that's read, and have more lines than the output's pipe
 # holds. So the program waits there until the file has been changed.
@@ -38,21 +39,31 @@ class Capture:
         self.answer = (piped.returncode, piped.stdout, piped.stderr)
 
 
-def run_and_change(capture, way, change):
-    """Calls `change` with the file and the offset of its trace, once that's begun to be read."""
-    with open(NAME, "w+b", buffering=0) as file, open(NAME, "rb") as stdin:
-        file.write(capture.contents)
+def run_and_change(capture, way, change, later_change=None):
+    """Calls `change` with the file and the offset of its trace, once that's begun to be read.
+
+    `later_change` comes after 1,000 lines.
+    """
+    start, mode = SKIPPED.get(way, 0), "r+b" if way == "open to write" else "rb"
+    with open(NAME, "w+b", buffering=0) as file, open(NAME, mode, buffering=0) as stdin:
+        file.write(b"\1" * start + capture.contents)
+        stdin.seek(start)
         run = subprocess.Popen(
             capture.command + ([NAME] if way == "named" else []),
             stdin=subprocess.DEVNULL if way == "named" else stdin,
             stdout=subprocess.PIPE,
             stderr=subprocess.PIPE,
+            bufsize=0,
             pipesize=4096,
         )
         assert select.select([run.stdout], [], [], 60)[0]
-        change(file, 0)
+        change(file, start)
+        first_lines = b""
+        if later_change:
+            first_lines = b"".join(itertools.islice(run.stdout, 1000))
+            later_change(file, start)
         stdout, stderr = run.communicate(timeout=60)
-    return run.returncode, stdout, stderr
+    return run.returncode, first_lines + stdout, stderr
 
 
 def expect_whole(capture, way, change):
@@ -61,7 +72,11 @@ def expect_whole(capture, way, change):
 
 
 def expect_cut(capture, way, change):
-    code, stdout, stderr = run_and_change(capture, way, change)
+    check_cut(run_and_change(capture, way, change), capture, way)
+
+
+def check_cut(answer, capture, way):
+    code, stdout, stderr = answer
     name = rb"a \x22capture\x22" if way == "named" else b"standard input"
     message = b'halfdecode: "%s": it got shorter while it was read\n' % name
     assert (code, stderr) == (2, message), (capture.command[1:], way, code, stderr)
@@ -74,6 +89,10 @@ def cut_to(size):
 
 def empty(file, _):
     file.truncate(0)
+
+
+def add(more):
+    return lambda file, _: file.write(more)
 
 
 def remove(file, _):
@@ -114,6 +133,21 @@ def a_cut_takes_nothing_once_all_is_read(format):
         expect_whole(Capture(format, 0), way, empty)
 
 
+def a_file_that_grows_is_read_to_its_first_size_or_its_end(format):
+    first, grown = Capture(format, 100), Capture(format, 6000)
+    grow = add(grown.contents[len(first.contents) :])
+    for way in WAYS:
+        if way in ["named", "redirected"]:
+            expect_whole(first, way, grow)
+        else:
+            assert run_and_change(first, way, grow) == grown.answer
+
+            # By then it's been read past its first size.
+            for cut in [empty, cut_to(len(first.contents) + 1)]:
+                check_cut(run_and_change(first, way, grow, cut), grown, way)
+
+
 for format in ["raw", "csv"]:
     a_cut_fails_just_if_it_takes_some_of_the_wanted_trace(format, random.Random(format))
     a_cut_takes_nothing_once_all_is_read(format)
+    a_file_that_grows_is_read_to_its_first_size_or_its_end(format)
