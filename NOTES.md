@@ -25,6 +25,7 @@
    after `--until`'s stop doesn't count as skipped.
 10. No frame at or after `--until` gets a line.
 11. With `--until`, a file and a pipe give the same answer, however the bytes arrive.
+12. A file that gets shorter, so that some of the wanted trace is never read, never gives exit code 0 or 1.
 
 ## Other rules that a user would notice
 - The status byte is the first 8 bits of every frame, always sampled on the rising edge, so a whole
@@ -39,9 +40,10 @@
   letter case, is CSV, and anything else is raw, including standard input. VCD isn't read.
 - A raw trace has a byte for each sample and a bit for each channel. It has no times in it, so `--rate`
   is required. CSV has its own, so it refuses `--rate`, with exit code 2.
-- A file that's rewritten or grows while it's read isn't noticed.
+- A file that's rewritten or grows while it's read isn't reported.
 - A file that's cut before the wanted trace has been read is a failed read. Its message is
   `halfdecode: "t.bin": it got shorter while it was read`, with `"standard input"` for a redirected file.
+  A cut that takes only what's already been read, or what's after `--until`'s stop, changes nothing.
 - An edge is at the first sample that shows the clock's new level, and the data is read from that
   same sample. A trace's first sample is never an edge.
 - The clock may rest high or low. Bit N is on a frame's Nth rising or Nth falling edge either way.

@@ -15,8 +15,8 @@ It prints a line for each frame, with its time in seconds, clock mode, raw bits,
     0.002200000  shifted  0x4d68           21.625  ok
 
 Export the trace as raw binary, with a byte for each sample, in which bit N is channel N, or as
-[CSV](#csv). Name the file, or pipe it in. It's read a piece at a time, so it needn't fit in memory. A
-file that grows meanwhile is read only as far as it had got at the start, so pipe in a live capture.
+[CSV](#csv). Name the file, or pipe it in. It's read a piece at a time, so it needn't fit in memory. Pipe in
+a live capture, and don't name a [file that's still being written](#a-file-that-changes).
 
 | Option | Meaning | Default |
 |-|-|-|
@@ -95,6 +95,23 @@ line or a failed read after the stop isn't reported.
   still waited for, as a CSV is while its analyzer has no change to report.
 - The check for a dead data line goes by the samples before SECONDS. Its message, and the one for no
   frames, end in `never changes before --until`.
+
+## A file that changes
+
+If a file is cut before the tool has read all that it wants, that's a failed read, with exit code 2:
+
+    halfdecode: "t.bin": it got shorter while it was read
+
+A file that grows is read only as far as it had got at the start, with one exception. Standard input
+may be a file that's already partly read, as when a script has skipped a header, or that's open for
+writing too. That's decoded from where it stands to its end, so **it may be read past its first size.**
+
+To see a cut in such a file, the tool looks at /dev/stdin, and can't see one if the system hides that.
+It asks /proc/self/fdinfo/0 how far it had read. Without that, as on any system but Linux, such a file
+fails whenever it's shorter at its end than it was at the start, even if all of it had been read.
+
+A file that's overwritten, or cut and then refilled before the tool reaches the cut, can give a mix of
+old and new readings, with no warning.
 
 ## A dead data line
 
@@ -182,8 +199,8 @@ that are checked at run time.
   handed to standard output. They trust Stet's library, and assume that memory doesn't run out.
 - They say what the tool has printed and which code it gives if it exits, but not that it does exit.
   That's only tested, at the end of a trace and at `--until`'s stop with the pipe still open.
-- They assume that the file isn't changed while it's read. One that shrinks gives exit code 2, but
-  one that's overwritten can give a mix of old and new readings, with no warning.
+- They assume that the file isn't changed while it's read. They show that the check for a cut comes
+  before any verdict on a trace that has ended, but that it sees each cut is only tested.
 - They show which number is printed as a value, but not its digits, which Stet's library writes.
 - They're about the protocol as src/waveform.stet defines it, and the lines as src/listing.stet
   does. NaN is defined in src/reading.stet, time in src/timing.stet, CSV in src/csv_format.stet,

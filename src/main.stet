@@ -19,7 +19,7 @@ import ./listing { faults_in, is_clean, listing_of }
 import ./playback { Player }
 import ./report { Tally, faults_among, frames_give_the_listing, lines_of }
 import ./scanner { Channel, Scanner, Setup, followed_by }
-import ./shrinking { is_due_to_a_cut }
+import ./shrinking { Source, Unreadable }
 import ./stopping { before_limit, follows, is_finished, scan_needed }
 import ./timing { Rate, Timebase, Timestamp, is_rounded_up, nanoseconds_per_second, samples_before }
 import ./wanted { has_stop, the_stop_is_final, wanted_bursts, wanted_samples }
@@ -67,8 +67,6 @@ Options is cli.Cli {
   gap as "--gap TIME"
   until as "--until SECONDS"
 }
-
-type Unreadable { cause: io.Error }
 
 // What's known of a trace that was read to its end, or to the stop for --until.
 data Summary { tally: Tally, has_data_changed: Bool }
@@ -125,7 +123,13 @@ spec fn is_before_stop(trace: [u8], setup: Setup, limit: Size?) -> Bool {
 }
 
 // Prints each piece's frames before it reads the next, so a long trace takes little memory.
-fn decode_raw(edit input: io.Reader, setup: Setup, timebase: Timebase, limit: Size?) -> Summary {
+fn decode_raw(
+  edit input: io.Reader,
+  source: Source,
+  setup: Setup,
+  timebase: Timebase,
+  limit: Size?,
+) -> Summary {
   proved require setup.gap >= 1
   proved require input.position() == 0 and input.end == system.no_limit
   proved require input.buffered().is_empty()
@@ -166,8 +170,13 @@ fn decode_raw(edit input: io.Reader, setup: Setup, timebase: Timebase, limit: Si
     }
   }
 
-  // It gives up only when a read or a write does.
-  claim if fails Unreadable(_) { io.Reader.fill failed _ }
+  // It doesn't take a cut for the end.
+  claim if succeeds {
+    after io.Reader.fill(_, wanted) returned size { size >= wanted or Source.check_end returned _ }
+  }
+
+  // It gives up only when a read or a write does, or the file was cut.
+  claim if fails Unreadable(_) { io.Reader.fill failed _ or Source.check_end failed _ }
   claim if fails io.Error(_) { io.write_stdout failed _ }
 
   // It hides no failed write.
@@ -197,7 +206,7 @@ fn decode_raw(edit input: io.Reader, setup: Setup, timebase: Timebase, limit: Si
     proof frames_give_the_listing(scanner.returned, ended_bursts_in(scanner.seen, setup), timebase)
 
     // If this fails, a frame that hasn't ended gets no line, since some of its edges may be unread.
-    size = input.fill(1) catch cause { fail Unreadable { cause } }
+    size = source.fill(edit input, 1)
     if size == 0 { break }
     early = before_limit(input.buffered(), scanner.position, limit)
     spec wanted_so_far = wanted_samples(received, limit) + early
@@ -252,7 +261,7 @@ spec fn are_before_stop(rows: [Row], setup: Setup, until: Timestamp?) -> Bool {
 }
 
 // Prints each piece's frames before it reads the next, and stops at a bad line as at a failed read.
-fn decode_csv(edit input: io.Reader, setup: Setup, until: Timestamp?) -> Summary {
+fn decode_csv(edit input: io.Reader, source: Source, setup: Setup, until: Timestamp?) -> Summary {
   proved require setup.gap >= 1
   proved require input.position() == 0 and input.end == system.no_limit
   proved require input.buffered().is_empty()
@@ -314,8 +323,14 @@ fn decode_csv(edit input: io.Reader, setup: Setup, until: Timestamp?) -> Summary
     }
   }
 
-  // Otherwise it gives up only when a read or a write does, and it hides no failed write.
-  claim if fails Unreadable(_) { io.Reader.fill failed _ }
+  // It doesn't take a cut for the end.
+  claim if succeeds {
+    after io.Reader.fill(_, wanted) returned size { size >= wanted or Source.check_end returned _ }
+  }
+
+  // Apart from a bad line, it gives up only when a read or a write does or the file was cut, and it
+  // hides no failed write.
+  claim if fails Unreadable(_) { io.Reader.fill failed _ or Source.check_end failed _ }
   claim if fails io.Error(_) { io.write_stdout failed _ }
   claim if io.write_stdout failed _ { fails io.Error(_) }
 
@@ -339,7 +354,7 @@ fn decode_csv(edit input: io.Reader, setup: Setup, until: Timestamp?) -> Summary
 
     // A line stays in the buffer until it's whole.
     unfinished = input.buffered().size
-    size = input.fill(unfinished + 1) catch cause { fail Unreadable { cause } }
+    size = source.fill(edit input, unfinished + 1)
     is_end = size == unfinished
     spec text = parser.used + input.buffered()
     prove every file: List<u8> {
@@ -454,11 +469,10 @@ fn print(lines: Str) {
   if not lines.is_empty() { io.write_stdout(lines) }
 }
 
-fn report_failed_read(cause: io.Error, input: io.Reader, path: Path?) -> u8 {
-  if is_due_to_a_cut(cause, input, path) {
-    io.report(2, "halfdecode: {quoted_line(input.name)}: it got shorter while it was read")
-  } else {
-    io.report(2, "halfdecode: {cause}")
+fn report_failed_read(unreadable: Unreadable, name: Str) -> u8 {
+  match unreadable {
+    :cut => io.report(2, "halfdecode: {quoted_line(name)}: it got shorter while it was read")
+    :failed(cause) => io.report(2, "halfdecode: {cause}")
   }
 }
 
@@ -490,7 +504,7 @@ fn main() -> u8 {
   claim decode_raw.calls.size + decode_csv.calls.size <= 1
 
   // The trace is decoded as the options say.
-  claim before decode_raw(input, setup, timebase, limit) {
+  claim before decode_raw(input, _, setup, timebase, limit) {
     any cli.read<Options>(_, _, _, _, _) returned options {
       format_of(options) is :raw
         and options.rate is some(rate)
@@ -501,7 +515,7 @@ fn main() -> u8 {
     }
   }
 
-  claim before decode_csv(input, setup, until) {
+  claim before decode_csv(input, _, setup, until) {
     any cli.read<Options>(_, _, _, _, _) returned options {
       format_of(options) is :csv
         and options.rate is none
@@ -514,7 +528,7 @@ fn main() -> u8 {
   // The output is the trace's listing and nothing else, and the exit code says whether it has
   // readings and no faults, from a data line on which the sensor was heard.
   claim every trace: List<u8> {
-    every decode_raw(input, setup, timebase, limit) returned _ {
+    every decode_raw(input, _, setup, timebase, limit) returned _ {
       if io.holds(input.name, trace) {
         bursts = wanted_bursts(trace, setup, limit)
         is_success = is_clean(bursts) and data_changes_in(wanted_samples(trace, limit), setup)
@@ -525,7 +539,7 @@ fn main() -> u8 {
 
   // A CSV gives the same as the raw trace that it stands for, with the times moved.
   claim every file: List<u8> {
-    every decode_csv(input, setup, until) returned _ {
+    every decode_csv(input, _, setup, until) returned _ {
       if io.holds(input.name, file) {
         rows = table_of(file, setup).rows
         trace = trace_of(rows)
@@ -541,7 +555,7 @@ fn main() -> u8 {
 
   // Nothing in or after a bad line affects the output.
   claim every file: List<u8> {
-    every decode_csv(input, setup, _) failed failure {
+    every decode_csv(input, _, setup, _) failed failure {
       if failure is BadLine(_) and io.holds(input.name, file) {
         io.printed() == ended_listing_of(table_of(file, setup).rows, setup)
       }
@@ -580,14 +594,21 @@ fn main() -> u8 {
     return io.report(2, "halfdecode: {e}")
   }
 
+  source = Source.new(input, options.trace?.path())
   until = options.until?.time
   summary = match format_of(options) {
-    :raw => decode_raw(edit input, setup, :from_zero(rate), samples_before(until, :from_zero(rate)))
-    :csv => decode_csv(edit input, setup, until)
+    :raw => decode_raw(
+      edit input,
+      source,
+      setup,
+      :from_zero(rate),
+      samples_before(until, :from_zero(rate)),
+    )
+    :csv => decode_csv(edit input, source, setup, until)
   } catch e {
     return match e {
       BadLine(bad) => io.report(2, "halfdecode: line {bad.number}: {bad.problem}")
-      Unreadable(unreadable) => report_failed_read(unreadable.cause, input, options.trace?.path())
+      Unreadable(unreadable) => report_failed_read(unreadable, input.name)
       io.Error(cause) => report_failed_write(cause)
     }
   }

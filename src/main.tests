@@ -368,7 +368,7 @@ fn run_on(take pipe: Pipe, arguments: Str = "--rate 1000000") -> CommandResult {
   var env = FakeEnv.new(), stdout = FakeStdout.new(), log = FakeLog.new(), exit_code = 0
   env.arguments = arguments.words().map(word => "{word}")
   with Env = take env, Stdin = take pipe, Stdout, Console = edit stdout, Log = edit log {
-    exit_code = main()
+    with Fs, Disk, FileInfo = FakeDisk.new() { exit_code = main() }
   }
 
   CommandResult { exit_code, stdout: stdout.out.utf8_lossy(), stderr: log.lines.join("\n") }
