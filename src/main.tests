@@ -1076,3 +1076,57 @@ test "--until keeps just the earlier lines, for raw and CSV, however the bytes a
 test "frames that run together for over 48 gaps are cut at the same edge in raw and CSV" {
   check_until(List.filled(each(55, 200), Burst { length: :whole, rest: 0 }), 0, 8)
 }
+
+// The frames begin at samples 1, 37 and 95. The first has 26 edges, and the last is a NaN.
+const begun_late = "212303012301230301212121212"
+  + at_rest
+  + "121212121212123030121230303012121212123012303012"
+  + at_rest
+  + "121212121212121212303030303030121212121212121212"
+
+test "a first frame that's cut by the start keeps its line, and isn't a pass or a failure"
+    with scenarios {
+  cut_line = "0.000001000  -        -                     -  broken: too few edges (26, not 48)\n"
+  with_tool(() => {
+    expect run_on_digits(begun_late, "--until 0.00009")
+      == CommandResult { stdout: cut_line + "0.000037000  falling  0x63e9           1012.5  ok\n" }
+
+    scenarios.write_file("live.bin", begun_late)
+    expect run_command("--rate 1000000 --gap 5us --until 0.000037 live.bin")
+      == CommandResult { exit_code: 1, stdout: cut_line }
+
+    // A later fault still fails, even in a frame that the end cuts.
+    expect run_on_digits(begun_late).exit_code == 1
+    expect run_on_digits(begun_late[..84]).exit_code == 1
+    expect run_on_digits(begun_late[..85]).exit_code == 0
+  })
+}
+
+test "a short first frame is excused only if it's less than a gap after the first row"
+    with scenarios {
+  rows =
+    frame_rows(-200_000, 0, 0x4d60).lines()[..46].join("\n") + "\n" + frame_rows(200_000, 2, 0xc920)
+  stdout = """
+    -0.000200000  -        -                     -  broken: too few edges (46, not 48)
+    0.000200000  shifted  0xc920           -10.25  ok
+
+    """
+  with_tool(() => {
+    scenarios.write_file("near.csv", "{csv_header}-0.000299999,0,0\n{rows}")
+    scenarios.write_file("far.csv", "{csv_header}-0.000300000,0,0\n{rows}")
+    expect run_command("near.csv") == CommandResult { stdout }
+    expect run_command("far.csv") == CommandResult { exit_code: 1, stdout }
+  })
+}
+
+test "a first frame with too many edges fails, however near the start it is" with scenarios {
+  stdout = """
+    0.000001000  -        -                     -  broken: too many edges (50, not 48)
+    0.000061000  rising   0x4d60             21.5  ok
+
+    """
+  with_tool(() => {
+    expect run_on_digits("0" + warm_frame + "12" + at_rest + warm_frame)
+      == CommandResult { exit_code: 1, stdout }
+  })
+}

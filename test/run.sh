@@ -67,6 +67,15 @@ head -n 3 expected | diff - out
 expect_exit 0 "$PROGRAM" --rate 1000000 --until 0.00105 "$sample"
 head -n 3 expected | diff - out
 
+# A capture that begins inside a frame can pass.
+tail -c +301 "$sample" | expect_exit 0 "$PROGRAM" --rate 1000000 --until 0.001
+diff /dev/null err
+diff - out <<'END'
+0.000004000  -        -                     -  broken: too few edges (22, not 48)
+0.000300000  falling  0x63e9           1012.5  ok
+0.000700000  shifted  0xc920           -10.25  ok
+END
+
 # It exits even if the pipe is open and silent. This shell keeps the writing end.
 mkfifo live
 exec 3<> live
