@@ -3,8 +3,9 @@
 import half { F16 }
 import ./frame { Decoded }
 import ./reading { has_nan_pattern }
+import ./scanner { Setup }
 import ./timing { Timebase, time_text }
-import ./waveform { ClockEdge, content_of }
+import ./waveform { ClockEdge, content_of, each_edge_has_one_level }
 
 // The whole output: a line for each burst of clock edges, in order, and nothing else.
 pub spec fn listing_of(bursts: [[ClockEdge]], timebase: Timebase) -> [u8] {
@@ -16,9 +17,33 @@ pub spec fn faults_in(bursts: [[ClockEdge]]) -> Int {
   bursts.count(burst => not is_number(content_of(burst)))
 }
 
-// Whether there's at least one burst, and each holds a number.
-pub spec fn is_clean(bursts: [[ClockEdge]]) -> Bool {
-  bursts.size > 0 and every burst in bursts { is_number(content_of(burst)) }
+// Whether there's at least one burst that counts toward the exit code, and each holds a number.
+pub spec fn is_clean(bursts: [[ClockEdge]], setup: Setup) -> Bool {
+  counted = if begins_with_a_cut(bursts, setup) { bursts[1..] } else { bursts }
+  counted.size > 0 and every burst in counted { is_number(content_of(burst)) }
+}
+
+// Whether the first burst is cut by the trace's start.
+pub spec fn begins_with_a_cut(bursts: [[ClockEdge]], setup: Setup) -> Bool {
+  bursts.first() is some(burst)
+    and burst.size < 48
+    and burst.first() is some(edge)
+    and edge.at < setup.gap
+}
+
+// What must never go wrong for someone who trusts a pass. It has a reading, and the only line that
+// may not be ok is the first, for too few edges.
+pub proof fn a_pass_hides_no_fault(bursts: [[ClockEdge]], setup: Setup) {
+  require is_clean(bursts, setup)
+
+  claim bursts.last() is some(burst) and is_number(content_of(burst))
+  claim every n in 0..bursts.size {
+    is_number(content_of(bursts[n]))
+      or (n == 0 and content_of(bursts[n]) is :broken(:too_few_edges))
+  }
+
+  each_edge_has_one_level(bursts[0])
+  prove every n in 1..bursts.size { bursts[n] == bursts[1..][n - 1] }
 }
 
 spec fn burst_line(burst: [ClockEdge], timebase: Timebase) -> [u8] {

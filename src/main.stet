@@ -531,7 +531,8 @@ fn main() -> u8 {
     every decode_raw(input, _, setup, timebase, limit) returned _ {
       if io.holds(input.name, trace) {
         bursts = wanted_bursts(trace, setup, limit)
-        is_success = is_clean(bursts) and data_changes_in(wanted_samples(trace, limit), setup)
+        is_success =
+          is_clean(bursts, setup) and data_changes_in(wanted_samples(trace, limit), setup)
         io.printed() == listing_of(bursts, timebase) and result == if is_success { 0 } else { 1 }
       }
     }
@@ -545,7 +546,8 @@ fn main() -> u8 {
         trace = trace_of(rows)
         limit = limit_of(rows, until)
         bursts = wanted_bursts(trace, setup, limit)
-        is_success = is_clean(bursts) and data_changes_in(wanted_samples(trace, limit), setup)
+        is_success =
+          is_clean(bursts, setup) and data_changes_in(wanted_samples(trace, limit), setup)
         (not table_of(file, setup).is_bad or has_stop(trace, setup, limit))
           and io.printed() == listing_of(bursts, timebase_of(rows))
           and result == if is_success { 0 } else { 1 }

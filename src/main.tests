@@ -307,7 +307,8 @@ test "the output matches a model, on noisy traces" (bursts: [Burst], seed: u64) 
   data_channel = (clock_channel + 1 + rng.below(7)) % 8
   clock_bit = u8(1) << clock_channel
   var clock = if rng.below(2) == 0 { u8(0) } else { clock_bit }
-  samples.push(clock)
+  samples.grow_by(1 + rng.below(7), clock)
+  is_cut_by_start = samples.size < 5 and bursts.first() is some(first) and first.edge_count() < 48
 
   for burst in bursts {
     var rising = List<u8>(), falling = List<u8>()
@@ -328,7 +329,8 @@ test "the output matches a model, on noisy traces" (bursts: [Burst], seed: u64) 
     arguments = "--rate 1000 --gap 5ms --clock {clock_channel} --data {data_channel}"
     outcome = run_command(arguments, input: samples)
     expect outcome.stdout.lines().map(line => line.words().list().join(" ")) == expected
-    is_clean = not expected.is_empty() and expected.all(line => line.ends_with(" ok"))
+    counted = expected[Int(is_cut_by_start)..]
+    is_clean = not counted.is_empty() and counted.all(line => line.ends_with(" ok"))
     data_levels = Set.of(samples.map(sample => (sample >> data_channel) & 1))
     expect outcome.exit_code == if is_clean and data_levels.size == 2 { 0 } else { 1 }
   })
@@ -1036,8 +1038,12 @@ fn model_until(capture: Capture, limit: Int) -> CommandResult {
     ""
   }
 
+  is_cut_by_start =
+    lines.first() is some(first) and first.contains("too few") and first[..11] < in_seconds(1000)
+  counted = lines[Int(is_cut_by_start)..]
+  is_clean = not counted.is_empty() and counted.all(line => line.ends_with(" ok"))
   CommandResult {
-    exit_code: if stderr == "" and lines.all(line => line.ends_with(" ok")) { 0 } else { 1 },
+    exit_code: if stderr == "" and is_clean { 0 } else { 1 },
     stdout: lines.map(line => "{line}\n").join(""),
     stderr,
   }
@@ -1129,4 +1135,28 @@ test "a first frame with too many edges fails, however near the start it is" wit
     expect run_on_digits("0" + warm_frame + "12" + at_rest + warm_frame)
       == CommandResult { exit_code: 1, stdout }
   })
+}
+
+// Runs a trace of digits as it is and as CSV, and returns the answer that both give.
+fn run_as_raw_and_csv(trace: Str, options: Str) -> CommandResult {
+  raw = run_on(Pipe { pieces: [trace.bytes] }, "--rate 1000000 --gap 5us {options}")
+  rows = List.filled_by(trace.size, at => {
+    "{in_seconds(at * 1000)},{trace[at] & 1},{(trace[at] >> 1) & 1}\n"
+  })
+
+  expect run_on(Pipe { pieces: [rows.join("").bytes] }, "--format csv --gap 5us {options}") == raw
+  raw
+}
+
+test "wherever a capture begins, a good sensor passes, and one with a later fault fails" {
+  has_until = each(false, true)
+  spacing = each(1, 4)  // Any wider, and the edges would be in different frames.
+  first = warm_frame.bytes.flat_map(digit => List.filled(spacing, digit)).utf8_lossy()
+  for start in 0..first.size + 10 {
+    opening = (at_rest + first)[start..] + at_rest
+    until = if has_until { "--until {in_seconds((opening.size + 20) * 1000)}" } else { "" }
+    good = run_as_raw_and_csv(opening + warm_frame, until)
+    expect good.exit_code == 0 and good.stderr == ""
+    expect run_as_raw_and_csv(opening + warm_frame[..46], until).exit_code == 1
+  }
 }

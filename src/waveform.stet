@@ -96,6 +96,14 @@ pub spec fn levels_at(burst: [ClockEdge], direction: Edge) -> [Bool] {
   if last.direction == direction { earlier + [last.level] } else { earlier }
 }
 
+pub proof fn each_edge_has_one_level(burst: [ClockEdge]) {
+  decreases burst.size
+
+  claim levels_at(burst, :rising).size + levels_at(burst, :falling).size == burst.size
+
+  if burst.size > 0 { each_edge_has_one_level(burst[..burst.size - 1]) }
+}
+
 // The mode that's in the last two bits of a whole frame's status byte.
 pub spec fn mode_sent(burst: [ClockEdge]) -> Mode? {
   rising = levels_at(burst, :rising)
