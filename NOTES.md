@@ -16,9 +16,10 @@
    after `--until` isn't wanted, so it isn't lost.
 6. Output that's incomplete never comes with exit code 0 or 1. After a failed read, each line is
    one that the whole trace would have given.
-7. A trace's exit code is 0 exactly when it has a frame, every frame is ok, the data line changed
-   somewhere in it, it has no bad line, and the whole listing was written. With `--until`, that goes
-   by the frames and the data before SECONDS, and the lines before the stop.
+7. A trace's exit code is 0 exactly when at least one frame is ok, so is every frame but one that's
+   cut by the start, the data line changed somewhere in it, it has no bad line, and the whole listing
+   was written. With `--until`, that goes by the frames and the data before SECONDS, and the lines
+   before the stop.
 8. A CSV with no bad line gives the same lines and exit code as the raw trace that it stands for, with
    the times, and any `--until`, moved by its first row's.
 9. A bad line is never skipped or guessed at, and nothing in or after it affects a printed line. One
@@ -52,6 +53,9 @@
   columns right, and zero has no sign.
 - The start and the end of a trace count as rests. A frame that they cut short is broken, and one
   that has its 48 edges is whole.
+- The first frame is *cut by the start* if it has fewer than 48 edges, and its first edge is less than a
+  gap after the trace's first sample or row. It keeps its line, gets no message, and is left out of the
+  exit code. It's still a frame, so alone it gives 1 with no message about the clock.
 - A frame gets its line as soon as the samples that end its rest are read. On a live pipe, it doesn't
   wait for the next frame.
 - A failed read doesn't count as a rest. The frames that a rest had ended get their lines, one that

@@ -30,8 +30,9 @@ a live capture, and don't name a [file that's still being written](#a-file-that-
 The gap has to be longer than half a clock period and shorter than the rest between frames, each by
 at least a sample. If it's too short, frames have too few edges, and if it's too long, too many.
 
-The exit code is 0 if there's a frame, every frame is ok and the data line changes somewhere in the
-trace, and otherwise 1. It's 2 for a wrong option, a trace that can't be read or a bad line of CSV, 3
+The exit code is 0 if at least one frame is ok, so is every frame but one that's
+[cut by the start](#a-capture-that-begins-inside-a-frame), and the data line changes somewhere in the
+trace. Otherwise it's 1. It's 2 for a wrong option, a trace that can't be read or a bad line of CSV, 3
 if the output can't be written, and 141 if the output's reader goes away, as after `| head`. If a read
 fails partway, the frames that had ended keep their lines. `--help` gives 0, or 3 or 141 in the same
 way.
@@ -95,6 +96,18 @@ line or a failed read after the stop isn't reported.
   still waited for, as a CSV is while its analyzer has no change to report.
 - The check for a dead data line goes by the samples before SECONDS. Its message, and the one for no
   frames, end in `never changes before --until`.
+
+## A capture that begins inside a frame
+
+The first frame is *cut by the start* if it has fewer than 48 edges, and its first edge is less than a
+gap after the trace's first sample or row. It keeps its `broken` line, but is left out of the exit code,
+so a pass needs at least one other frame. This prints such a line and two readings, and exits with 0:
+
+    tail -c +301 examples/bench.bin | tmp/halfdecode --rate 1000000 --until 0.001
+
+The trace can't show whether that frame was whole. So **a first frame that really lost edges is excused
+too,** if it's that near the start. Every other fault fails, including a later frame that the trace's
+end cuts.
 
 ## A file that changes
 
@@ -161,8 +174,8 @@ no bad line and no `--until`, and the output can be written:
   other word's line ends in `ok`, and its value is the half-precision number with those bits.
 - A line's time is that of its frame's first edge, rounded down to the nanosecond. For CSV it's the
   file's own.
-- The exit code is 0 if there's a frame, every frame is ok, and the data is high in one sample and
-  low in another. Otherwise it's 1.
+- The exit code is 0 if at least one frame is ok, so is every frame but one that's cut by the start,
+  and the data is high in one sample and low in another. Otherwise it's 1.
 
 Whenever the tool waits for more of the trace, it has printed the line of every frame that a rest has
 ended, and no others. Nothing later in the trace can change those lines. If a read fails, the exit code

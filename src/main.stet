@@ -17,7 +17,9 @@ import ./csv_time { parse_time }
 import ./levels { Levels }
 import ./listing { faults_in, is_clean, listing_of }
 import ./playback { Player }
-import ./report { Tally, faults_among, frames_give_the_listing, lines_of }
+import ./report {
+  Tally, faults_among, frames_give_the_listing, lines_of, the_tally_gives_the_verdict,
+}
 import ./scanner { Channel, Scanner, Setup, followed_by }
 import ./shrinking { Source, Unreadable }
 import ./stopping { before_limit, follows, is_finished, scan_needed }
@@ -144,6 +146,7 @@ fn decode_raw(
       io.printed() == listing_of(bursts, timebase)
         and result.tally.frames == bursts.size
         and result.tally.faults == faults_in(bursts)
+        and result.tally.is_clean(setup) == is_clean(bursts, setup)
         and result.has_data_changed == data_changes_in(wanted_samples(trace, limit), setup)
     }
   }
@@ -198,6 +201,7 @@ fn decode_raw(
     invariant io.printed() == lines_of(scanner.returned, timebase)
     invariant tally.frames == scanner.returned.size
     invariant tally.faults == faults_among(scanner.returned)
+    invariant tally.first == scanner.returned.first()
     invariant data_levels.has_been_low
       == any sample in wanted_samples(received, limit) { not has_bit(sample, setup.data) }
     invariant data_levels.has_been_high
@@ -247,6 +251,12 @@ fn decode_raw(
   prove tally.frames == bursts_in(scanner.seen, setup).size
   prove tally.faults == faults_among(followed_by(scanner.returned, last))
   prove tally.faults == faults_in(bursts_in(scanner.seen, setup))
+  proof the_tally_gives_the_verdict(
+    tally,
+    followed_by(scanner.returned, last),
+    bursts_in(scanner.seen, setup),
+    setup,
+  )
   prove data_levels.has_changed() == data_changes_in(wanted_samples(received, limit), setup)
   Summary { tally, has_data_changed: data_levels.has_changed() }
 }
@@ -280,6 +290,7 @@ fn decode_csv(edit input: io.Reader, source: Source, setup: Setup, until: Timest
         and io.printed() == listing_of(bursts, timebase_of(table.rows))
         and result.tally.frames == bursts.size
         and result.tally.faults == faults_in(bursts)
+        and result.tally.is_clean(setup) == is_clean(bursts, setup)
         and result.has_data_changed == data_changes_in(wanted_samples(trace, limit), setup)
     }
   }
@@ -349,6 +360,7 @@ fn decode_csv(edit input: io.Reader, source: Source, setup: Setup, until: Timest
     invariant io.printed() == lines_of(player.scanner.returned, timebase_of(player.played))
     invariant tally.frames == player.scanner.returned.size
     invariant tally.faults == faults_among(player.scanner.returned)
+    invariant tally.first == player.scanner.returned.first()
 
     proof lines_are_the_listing(player)
 
@@ -415,6 +427,12 @@ fn decode_csv(edit input: io.Reader, source: Source, setup: Setup, until: Timest
   prove io.printed() == listing_of(bursts, timebase_of(rows))
   prove tally.faults == faults_among(followed_by(player.scanner.returned, last))
   prove tally.faults == faults_in(bursts)
+  proof the_tally_gives_the_verdict(
+    tally,
+    followed_by(player.scanner.returned, last),
+    bursts,
+    setup,
+  )
   Summary { tally, has_data_changed: player.data_levels.has_changed() }
 }
 
@@ -526,7 +544,7 @@ fn main() -> u8 {
   }
 
   // The output is the trace's listing and nothing else, and the exit code says whether it has
-  // readings and no faults, from a data line on which the sensor was heard.
+  // readings and no faults that count, from a data line on which the sensor was heard.
   claim every trace: List<u8> {
     every decode_raw(input, _, setup, timebase, limit) returned _ {
       if io.holds(input.name, trace) {
@@ -632,5 +650,5 @@ fn main() -> u8 {
     return io.report(1, "halfdecode: the data, on channel {setup.data}, {never_changes}")
   }
 
-  if summary.tally.faults > 0 { 1 } else { 0 }
+  if summary.tally.is_clean(setup) { 0 } else { 1 }
 }
