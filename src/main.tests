@@ -885,12 +885,33 @@ test "a data line that first changes at --until is dead" with scenarios {
       == CommandResult { exit_code: 1, stdout: zero_line("0.500000000"), stderr: no_data_yet }
     expect run_command("--until 2.000000001 late.csv")
       == CommandResult { stdout: zero_line("0.500000000") }
+  })
+}
 
-    // That holds even in a frame that's finished after it. The data first changes at sample 11.
-    stdout = "0.000010000  rising   0x4d60             21.5  ok\n"
-    expect run_on_digits(three_readings, "--until 0.000011")
-      == CommandResult { exit_code: 1, stdout, stderr: no_data_yet }
+test "a frame that's finished after --until shows that the data changed" with scenarios {
+  stdout = "0.000010000  rising   0x4d60             21.5  ok\n"
+  late_change = at_rest + "101010101010101010321010323210321032321010101010" + at_rest
+  with_tool(() => {
+    expect run_on_digits(late_change, "--until 0.000011") == CommandResult { stdout }
+    expect run_on_digits(three_readings, "--until 0.000011") == CommandResult { stdout }
     expect run_on_digits(three_readings, "--until 0.000012") == CommandResult { stdout }
+  })
+}
+
+test "after --until, a change at a frame's last edge counts, and one just after it doesn't"
+    with scenarios {
+  zeros = frame_changes(200_000, 0, 0)[..47].map(c => "{in_seconds(c.time)},{c.clock},0\n").join("")
+  opening = "{csv_header}0.000000000,0,0\n{zeros}"
+  stdout = zero_line("0.000200000")
+  with_tool(() => {
+    expect run_command(
+      "--format csv --until 0.00021",
+      input: opening + "0.000247000,0,1\n1.000000000,0,1\n",
+    ) == CommandResult { stdout }
+    expect run_command(
+      "--format csv --until 0.00021",
+      input: opening + "0.000247000,0,0\n0.000247001,0,1\n1.000000000,0,1\n",
+    ) == CommandResult { exit_code: 1, stdout, stderr: no_data_yet }
   })
 }
 

@@ -67,6 +67,11 @@ head -n 3 expected | diff - out
 expect_exit 0 "$PROGRAM" --rate 1000000 --until 0.00105 "$sample"
 head -n 3 expected | diff - out
 
+# The data first changes after this time, but in the frame that's under way.
+expect_exit 0 "$PROGRAM" --until -0.000199 "$csv"
+diff /dev/null err
+echo '-0.000200000  rising   0x4d60             21.5  ok' | diff - out
+
 # A capture that begins inside a frame can pass.
 tail -c +301 "$sample" | expect_exit 0 "$PROGRAM" --rate 1000000 --until 0.001
 diff /dev/null err
