@@ -147,7 +147,7 @@ fn decode_raw(
         and result.tally.frames == bursts.size
         and result.tally.faults == faults_in(bursts)
         and result.tally.is_clean(setup) == is_clean(bursts, setup)
-        and result.has_data_changed == data_changes_in(wanted_samples(trace, limit), setup)
+        and result.has_data_changed == data_changes_in(wanted_samples(trace, setup, limit), setup)
     }
   }
 
@@ -203,9 +203,9 @@ fn decode_raw(
     invariant tally.faults == faults_among(scanner.returned)
     invariant tally.first == scanner.returned.first()
     invariant data_levels.has_been_low
-      == any sample in wanted_samples(received, limit) { not has_bit(sample, setup.data) }
+      == any sample in wanted_samples(received, setup, limit) { not has_bit(sample, setup.data) }
     invariant data_levels.has_been_high
-      == any sample in wanted_samples(received, limit) { has_bit(sample, setup.data) }
+      == any sample in wanted_samples(received, setup, limit) { has_bit(sample, setup.data) }
 
     proof frames_give_the_listing(scanner.returned, ended_bursts_in(scanner.seen, setup), timebase)
 
@@ -213,14 +213,15 @@ fn decode_raw(
     size = source.fill(edit input, 1)
     if size == 0 { break }
     early = before_limit(input.buffered(), scanner.position, limit)
-    spec wanted_so_far = wanted_samples(received, limit) + early
+    spec wanted_so_far = wanted_samples(received, setup, limit) + early
     spec received = received + input.buffered()
     data_levels.add(early, setup.data)
     prove data_levels.has_been_low
       == any sample in wanted_so_far { not has_bit(sample, setup.data) }
     prove data_levels.has_been_high == any sample in wanted_so_far { has_bit(sample, setup.data) }
-    prove wanted_so_far == wanted_samples(received, limit)
-    prove data_levels.has_changed() == data_changes_in(wanted_samples(received, limit), setup)
+    prove wanted_so_far == wanted_samples(received, setup, limit)
+    prove data_levels.has_changed()
+      == data_changes_in(wanted_samples(received, setup, limit), setup)
     print(tally.lines_for(scan_needed(edit scanner, input.buffered(), limit), timebase))
     prove tally.faults == faults_among(scanner.returned)
     prove io.printed() == lines_of(scanner.returned, timebase)
@@ -231,7 +232,7 @@ fn decode_raw(
   prove every trace: List<u8> {
     if io.holds(input.name, trace) {
       wanted_bursts(trace, setup, limit) == bursts_in(scanner.seen, setup)
-        and wanted_samples(trace, limit) == wanted_samples(received, limit)
+        and wanted_samples(trace, setup, limit) == wanted_samples(received, setup, limit)
     }
   } by {
     if received.is_prefix_of(trace) and has_stop(received, setup, limit) {
@@ -257,7 +258,7 @@ fn decode_raw(
     bursts_in(scanner.seen, setup),
     setup,
   )
-  prove data_levels.has_changed() == data_changes_in(wanted_samples(received, limit), setup)
+  prove data_levels.has_changed() == data_changes_in(wanted_samples(received, setup, limit), setup)
   Summary { tally, has_data_changed: data_levels.has_changed() }
 }
 
@@ -291,7 +292,7 @@ fn decode_csv(edit input: io.Reader, source: Source, setup: Setup, until: Timest
         and result.tally.frames == bursts.size
         and result.tally.faults == faults_in(bursts)
         and result.tally.is_clean(setup) == is_clean(bursts, setup)
-        and result.has_data_changed == data_changes_in(wanted_samples(trace, limit), setup)
+        and result.has_data_changed == data_changes_in(wanted_samples(trace, setup, limit), setup)
     }
   }
 
@@ -445,7 +446,8 @@ spec fn is_enough_of(text: [u8], file: [u8], setup: Setup, until: Timestamp?) ->
     and limit_of(some_rows, until) == limit
     and wanted_bursts(trace_of(some_rows), setup, limit)
       == wanted_bursts(trace_of(rows), setup, limit)
-    and wanted_samples(trace_of(some_rows), limit) == wanted_samples(trace_of(rows), limit)
+    and wanted_samples(trace_of(some_rows), setup, limit)
+      == wanted_samples(trace_of(rows), setup, limit)
 }
 
 proof fn later_lines_are_unwanted(text: [u8], file: [u8], setup: Setup, until: Timestamp?) {
@@ -550,7 +552,7 @@ fn main() -> u8 {
       if io.holds(input.name, trace) {
         bursts = wanted_bursts(trace, setup, limit)
         is_success =
-          is_clean(bursts, setup) and data_changes_in(wanted_samples(trace, limit), setup)
+          is_clean(bursts, setup) and data_changes_in(wanted_samples(trace, setup, limit), setup)
         io.printed() == listing_of(bursts, timebase) and result == if is_success { 0 } else { 1 }
       }
     }
@@ -565,7 +567,7 @@ fn main() -> u8 {
         limit = limit_of(rows, until)
         bursts = wanted_bursts(trace, setup, limit)
         is_success =
-          is_clean(bursts, setup) and data_changes_in(wanted_samples(trace, limit), setup)
+          is_clean(bursts, setup) and data_changes_in(wanted_samples(trace, setup, limit), setup)
         (not table_of(file, setup).is_bad or has_stop(trace, setup, limit))
           and io.printed() == listing_of(bursts, timebase_of(rows))
           and result == if is_success { 0 } else { 1 }

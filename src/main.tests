@@ -972,9 +972,8 @@ test "wherever --until falls, an earlier frame has its usual line, and only an e
     outcome = run_on(Pipe { pieces: [three_frames] }, arguments)
     expect outcome.stdout == three_lines[..count].join("")
 
-    // The data first changes at sample 36.
-    expect outcome.exit_code == if limit > 36 and count == 1 { 0 } else { 1 }
-    expect outcome.stderr == if limit > 36 { "" } else { no_data_yet.trim() }
+    expect outcome.exit_code == if count == 1 { 0 } else { 1 }
+    expect outcome.stderr == ""
     expect run_on(Pipe { pieces: [three_frames[..stop]], is_broken: true }, arguments) == outcome
 
     too_few = three_frames[..stop - 1]
@@ -1041,6 +1040,11 @@ test "a bad line after --until's time counts if a frame is still under way" {
     == CommandResult { stdout: warm_csv_line }
 }
 
+fn levels_of(samples: [u8], channel: Str) -> List<u8> {
+  bit = channel.to_int() else panic("a channel is a number")
+  samples.map(sample => (sample >> bit) & 1)
+}
+
 // What --until should give for a capture, from the tool's answer without it. This follows the words
 // of NOTES.md, by which no frame is followed for more than 48 gaps.
 fn model_until(capture: Capture, limit: Int) -> CommandResult {
@@ -1049,8 +1053,13 @@ fn model_until(capture: Capture, limit: Int) -> CommandResult {
   lines = usual.stdout.lines().filter(line => line[..11] < in_seconds(limit))
   words = capture.options.words().list()
   (clock, data) = (words[3], words[5])
-  channel = data.to_int() else panic("a channel is a number")
-  levels = Set.of(capture.samples.first_items(limit).map(sample => (sample >> channel) & 1))
+  edge_count = lines.sum(line => line.cut('(').1?.cut(',').0.to_int() else 48)
+  clock_levels = levels_of(followed, clock)
+  edges = List
+    .filled_by(followed.size, at => at)
+    .filter(at => at > 0 and clock_levels[at] != clock_levels[at - 1])
+  checked_size = if edge_count == 0 { limit } else { max(limit, edges[edge_count - 1] + 1) }
+  levels = Set.of(levels_of(capture.samples.first_items(checked_size), data))
   stderr = if lines.is_empty() {
     "halfdecode: no frames: the clock, on channel {clock}, never changes before --until"
   } else if levels.size < 2 {
@@ -1179,5 +1188,28 @@ test "wherever a capture begins, a good sensor passes, and one with a later faul
     good = run_as_raw_and_csv(opening + warm_frame, until)
     expect good.exit_code == 0 and good.stderr == ""
     expect run_as_raw_and_csv(opening + warm_frame[..46], until).exit_code == 1
+  }
+}
+
+test "wherever --until and the data's one change fall, it counts up to the last line's last edge" {
+  // The frames' edges are at every other sample, from 10 to 104 and from 109 to 111.
+  clock = at_rest + "1100".repeat(24) + "000" + "1100" + at_rest
+  limit = each(11, 50, 104, 105, 106, 109, 110, 112, 113)
+  checked_size = max(limit, if limit > 109 { 112 } else { 105 })
+  for at in 0..clock.size {
+    var trace = copy clock.bytes
+    trace[at] |= 2
+    outcome = run_as_raw_and_csv(trace.utf8_lossy(), "--until {in_seconds(limit * 1000)}")
+    expect outcome.stderr == if at < checked_size { "" } else { no_data_yet.trim() }
+  }
+}
+
+test "in a frame that never ends, the data counts up to the last edge within 48 gaps" {
+  // The line counts the edges before sample 251, and the last of those is at 249.
+  for at in 245..255 {
+    var trace = copy "0110".repeat(70).bytes
+    trace[at] |= 2
+    outcome = run_as_raw_and_csv(trace.utf8_lossy(), "--until 0.000011")
+    expect outcome.stderr == if at <= 249 { "" } else { no_data_yet.trim() }
   }
 }

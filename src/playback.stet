@@ -26,11 +26,11 @@ pub type Player {
   claim @has_stopped == has_stop(trace_of(@played), @scanner.setup, limit_of(@played, @until))
   claim records_all(@scanner.returned, ended_bursts_in(@scanner.seen, @scanner.setup))
   claim @data_levels.has_been_low
-    == any sample in wanted_samples(trace_of(@played), limit_of(@played, @until)) {
+    == any sample in wanted_samples(trace_of(@played), @scanner.setup, limit_of(@played, @until)) {
       not has_bit(sample, @scanner.setup.data)
     }
   claim @data_levels.has_been_high
-    == any sample in wanted_samples(trace_of(@played), limit_of(@played, @until)) {
+    == any sample in wanted_samples(trace_of(@played), @scanner.setup, limit_of(@played, @until)) {
       has_bit(sample, @scanner.setup.data)
     }
 
@@ -128,8 +128,8 @@ fn Player.play_late_row(edit self, row: Row, until: Timestamp) -> List<Frame> {
   }
 
   prove follows(@scanner.seen, trace_of(@played), @scanner.setup, limit)
-  prove wanted_samples(trace_of(@played), limit)
-    == wanted_samples(earlier, limit)
+  prove wanted_samples(trace_of(@played), @scanner.setup, limit)
+    == wanted_samples(earlier, @scanner.setup, limit)
       + repeated_byte(earlier.last() else 0, max(limit - earlier.size, 0))
   @has_stopped = is_finished(@scanner, limit, at + 1)
   frames

@@ -85,9 +85,10 @@ pub fn scan_needed(edit scanner: Scanner, samples: [u8], limit: Size?) -> List<F
 // Returns the part of a piece that's before the limit, given how many samples came before the
 // piece.
 pub fn before_limit(samples: [u8], position: Size, limit: Size?) -> [u8] {
-  claim every earlier: List<u8> {
+  claim every earlier: List<u8>, setup: Setup {
     if earlier.size == position {
-      wanted_samples(earlier + samples, limit) == wanted_samples(earlier, limit) + result
+      wanted_samples(earlier + samples, setup, limit)
+        == wanted_samples(earlier, setup, limit) + result
     }
   }
 

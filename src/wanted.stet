@@ -1,7 +1,7 @@
 // What `--until` asks for, in terms of a trace's bursts. Only claims use this, and it calls none of
 // the code that they check. A limit is the number of samples before the option's time.
 import ./scanner { Setup }
-import ./waveform { ClockEdge, bursts_in }
+import ./waveform { ClockEdge, bursts_in, data_changes_in }
 
 // The bursts that get lines. Those that begin before the limit are followed for 48 gaps past it.
 pub spec fn wanted_bursts(trace: [u8], setup: Setup, limit: Size?) -> [[ClockEdge]] {
@@ -9,10 +9,16 @@ pub spec fn wanted_bursts(trace: [u8], setup: Setup, limit: Size?) -> [[ClockEdg
   bursts_before(first_samples(trace, latest_stop(setup, size)), setup, size)
 }
 
-// The samples that the check for a dead data line goes by.
-pub spec fn wanted_samples(trace: [u8], limit: Size?) -> [u8] {
+// The samples that the check for a dead data line goes by: those before the limit, and on to the
+// last edge that a line counts.
+pub spec fn wanted_samples(trace: [u8], setup: Setup, limit: Size?) -> [u8] {
   size = limit else return trace
-  first_samples(trace, size)
+  first_samples(trace, max(size, end_of(wanted_bursts(trace, setup, limit))))
+}
+
+// How many samples there are, up to and including the last edge's.
+pub spec fn end_of(bursts: [[ClockEdge]]) -> Int {
+  if bursts.last() is some(burst) and burst.last() is some(edge) { edge.at + 1 } else { 0 }
 }
 
 // Whether a trace has reached the limit, and has no wanted burst that's still to be followed.
@@ -93,6 +99,32 @@ pub proof fn nothing_is_left_out(trace: [u8], setup: Setup, limit: Size?) {
   }
 }
 
+// Whether each edge has the data's level in its own sample, and none is after the last.
+spec fn are_samples_of(bursts: [[ClockEdge]], trace: [u8], setup: Setup) -> Bool {
+  end_of(bursts) <= trace.size and every burst in bursts {
+    every edge in burst {
+      0 <= edge.at < end_of(bursts) and edge.level == has_bit(trace[edge.at], setup.data)
+    }
+  }
+}
+
+proof fn early_edges_are_samples(trace: [u8], setup: Setup, limit: Size) {
+  decreases trace.size
+
+  claim are_samples_of(bursts_before(trace, setup, limit), trace, setup)
+
+  if trace.size > 0 {
+    early_edges_are_samples(trace[..trace.size - 1], setup, limit)
+    edges_are_inside(trace[..trace.size - 1], setup)
+  }
+}
+
+proof fn wanted_edges_are_samples(trace: [u8], setup: Setup, limit: Size) {
+  claim are_samples_of(wanted_bursts(trace, setup, limit), trace, setup)
+
+  early_edges_are_samples(first_samples(trace, latest_stop(setup, limit)), setup, limit)
+}
+
 proof fn settled_bursts_stay(trace: [u8], longer: [u8], setup: Setup, limit: Size) {
   require trace.is_prefix_of(longer) and trace.size >= limit and is_settled(trace, setup, limit)
   decreases longer.size
@@ -131,9 +163,12 @@ pub proof fn the_stop_is_final(trace: [u8], longer: [u8], setup: Setup, limit: S
 
   claim has_stop(longer, setup, limit)
   claim wanted_bursts(longer, setup, limit) == wanted_bursts(trace, setup, limit)
-  claim wanted_samples(longer, limit) == wanted_samples(trace, limit)
+  claim wanted_samples(longer, setup, limit) == wanted_samples(trace, setup, limit)
 
-  if limit is some(size) { settled_bursts_stay(trace, longer, setup, size) }
+  if limit is some(size) {
+    settled_bursts_stay(trace, longer, setup, size)
+    wanted_edges_are_samples(trace, setup, size)
+  }
 }
 
 // A trace that ends before the limit gives what it would with none.
@@ -142,7 +177,7 @@ pub proof fn a_short_trace_is_all_wanted(trace: [u8], setup: Setup, limit: Size)
 
   claim is_all_wanted(trace, setup, limit) and not has_stop(trace, setup, limit)
   claim wanted_bursts(trace, setup, limit) == bursts_in(trace, setup)
-  claim wanted_samples(trace, limit) == trace
+  claim wanted_samples(trace, setup, limit) == trace
 }
 
 // A burst's edges are less than a gap apart.
@@ -181,4 +216,25 @@ pub proof fn stopping_spoils_no_frame(trace: [u8], setup: Setup, limit: Size) {
   } else {
     a_long_burst_has_many_edges(trace, setup)
   }
+}
+
+// What must never go wrong for someone whose sensor was heard. If the data is high at one edge that
+// a line counts, and low at another, then it isn't called dead.
+pub proof fn a_heard_line_is_not_dead(
+  trace: [u8],
+  setup: Setup,
+  limit: Size,
+  high: ClockEdge,
+  low: ClockEdge,
+) {
+  spec bursts = wanted_bursts(trace, setup, limit)
+
+  require high.level and any burst in bursts { burst.has(high) }
+  require not low.level and any burst in bursts { burst.has(low) }
+
+  spec samples = wanted_samples(trace, setup, limit)
+  claim data_changes_in(samples, setup)
+
+  wanted_edges_are_samples(trace, setup, limit)
+  prove has_bit(samples[high.at], setup.data) and not has_bit(samples[low.at], setup.data)
 }
