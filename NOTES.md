@@ -18,8 +18,8 @@
    one that the whole trace would have given.
 7. A trace's exit code is 0 exactly when at least one frame is ok, so is every frame but one that's
    cut by the start, the data line changed somewhere in it, it has no bad line, and the whole listing
-   was written. With `--until`, that goes by the frames and the data before SECONDS, and the lines
-   before the stop.
+   was written. With `--until`, that goes by the frames that begin before SECONDS, the data before
+   SECONDS or up to those frames' last counted edge, and the lines before the stop.
 8. A CSV with no bad line gives the same lines and exit code as the raw trace that it stands for, with
    the times, and any `--until`, moved by its first row's.
 9. A bad line is never skipped or guessed at, and nothing in or after it affects a printed line. One
@@ -111,7 +111,8 @@
   those within that time. So a clock that never rests can't keep the tool waiting.
 - A bad line or a failed read before the stop is handled as without the option, even if it's after
   SECONDS. One after the stop isn't reported.
-- The check for a dead data line goes by the samples before SECONDS, even if a frame goes on after it.
+- The check for a dead data line goes by the samples before SECONDS. If a frame's line counts edges at or
+  after SECONDS, it goes on to the last of them, including that edge's own sample, and no further.
   With the option, its message and the one for no frames always end in `never changes before --until`.
 - Input is read in pieces, so some that follows the stop may be taken from a pipe.
 - A trace that ends sooner isn't an error, and gives the same lines and exit code as without the option.

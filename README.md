@@ -94,8 +94,8 @@ line or a failed read after the stop isn't reported.
   The tool then stops, and the line counts the edges so far.
 - SECONDS is the trace's time, and not the wall clock's. A pipe that goes silent before the stop is
   still waited for, as a CSV is while its analyzer has no change to report.
-- The check for a dead data line goes by the samples before SECONDS. Its message, and the one for no
-  frames, end in `never changes before --until`.
+- The check for a dead data line goes by the samples before SECONDS, and on to the last edge that a line
+  counts, if that's later. Its message, and the one for no frames, end in `never changes before --until`.
 
 ## A capture that begins inside a frame
 
@@ -192,8 +192,10 @@ With `--until`, the stop is where the trace reaches SECONDS. If a frame is under
 that frame's rest is complete, but at most 48 gaps later.
 
 - If the trace is read to its stop or its end, and the output can be written, the lines and the exit
-  code are as above, for just the frames that begin before SECONDS. Only a change of the data before
-  SECONDS counts. How the trace arrives, and what follows the stop, make no difference.
+  code are as above, for just the frames that begin before SECONDS. A change of the data counts if it's
+  before SECONDS or no later than the last edge that a line counts. How the trace arrives, and what
+  follows the stop, make no difference.
+- If the data is high at one edge that a line counts and low at another, it counts as having changed.
 - Each of those frames gets the line that it would without the option, so noise just after SECONDS can
   still break the last one. A frame that goes on for over 48 gaps after SECONDS has too many edges either
   way, but fewer are counted.

@@ -14,7 +14,7 @@ import ./csv_format {
 import ./csv_parser { BadLine, Parser }
 import ./csv_row { Row }
 import ./csv_time { parse_time }
-import ./levels { Levels }
+import ./levels { Levels, are_levels_of }
 import ./listing { faults_in, is_clean, listing_of }
 import ./playback { Player }
 import ./report {
@@ -22,7 +22,9 @@ import ./report {
 }
 import ./scanner { Channel, Scanner, Setup, followed_by }
 import ./shrinking { Source, Unreadable }
-import ./stopping { before_limit, follows, is_finished, scan_needed }
+import ./stopping {
+  follows, has_data_changed, is_finished, scan_needed, the_levels_give_the_change,
+}
 import ./timing { Rate, Timebase, Timestamp, is_rounded_up, nanoseconds_per_second, samples_before }
 import ./wanted { has_stop, the_stop_is_final, wanted_bursts, wanted_samples }
 import ./waveform { bursts_in, data_changes_in, ended_bursts_in, records_all }
@@ -201,27 +203,17 @@ fn decode_raw(
     invariant io.printed() == lines_of(scanner.returned, timebase)
     invariant tally.frames == scanner.returned.size
     invariant tally.faults == faults_among(scanner.returned)
-    invariant tally.first == scanner.returned.first()
-    invariant data_levels.has_been_low
-      == any sample in wanted_samples(received, setup, limit) { not has_bit(sample, setup.data) }
-    invariant data_levels.has_been_high
-      == any sample in wanted_samples(received, setup, limit) { has_bit(sample, setup.data) }
+    invariant tally.first == scanner.returned.first() and tally.last == scanner.returned.last()
+    invariant are_levels_of(data_levels, received, setup.data)
 
     proof frames_give_the_listing(scanner.returned, ended_bursts_in(scanner.seen, setup), timebase)
 
     // If this fails, a frame that hasn't ended gets no line, since some of its edges may be unread.
     size = source.fill(edit input, 1)
     if size == 0 { break }
-    early = before_limit(input.buffered(), scanner.position, limit)
-    spec wanted_so_far = wanted_samples(received, setup, limit) + early
+    data_levels.add(input.buffered(), scanner.position, setup.data)
     spec received = received + input.buffered()
-    data_levels.add(early, setup.data)
-    prove data_levels.has_been_low
-      == any sample in wanted_so_far { not has_bit(sample, setup.data) }
-    prove data_levels.has_been_high == any sample in wanted_so_far { has_bit(sample, setup.data) }
-    prove wanted_so_far == wanted_samples(received, setup, limit)
-    prove data_levels.has_changed()
-      == data_changes_in(wanted_samples(received, setup, limit), setup)
+    prove are_levels_of(data_levels, received, setup.data)
     print(tally.lines_for(scan_needed(edit scanner, input.buffered(), limit), timebase))
     prove tally.faults == faults_among(scanner.returned)
     prove io.printed() == lines_of(scanner.returned, timebase)
@@ -240,6 +232,7 @@ fn decode_raw(
     }
   }
 
+  prove are_levels_of(data_levels, received, setup.data)
   last = scanner.last_frame()
   if last is some(frame) { print(tally.lines_for([frame], timebase)) }
   proof frames_give_the_listing(
@@ -258,8 +251,14 @@ fn decode_raw(
     bursts_in(scanner.seen, setup),
     setup,
   )
-  prove data_levels.has_changed() == data_changes_in(wanted_samples(received, setup, limit), setup)
-  Summary { tally, has_data_changed: data_levels.has_changed() }
+  proof the_levels_give_the_change(
+    data_levels,
+    followed_by(scanner.returned, last),
+    received,
+    setup,
+    limit,
+  )
+  Summary { tally, has_data_changed: has_data_changed(data_levels, tally.last, limit) }
 }
 
 // The lines of the frames that a rest has ended by the last of these rows.
@@ -362,6 +361,7 @@ fn decode_csv(edit input: io.Reader, source: Source, setup: Setup, until: Timest
     invariant tally.frames == player.scanner.returned.size
     invariant tally.faults == faults_among(player.scanner.returned)
     invariant tally.first == player.scanner.returned.first()
+    invariant tally.last == player.scanner.returned.last()
 
     proof lines_are_the_listing(player)
 
@@ -434,7 +434,16 @@ fn decode_csv(edit input: io.Reader, source: Source, setup: Setup, until: Timest
     bursts,
     setup,
   )
-  Summary { tally, has_data_changed: player.data_levels.has_changed() }
+  limit = samples_before(until, player.timebase())
+  prove limit == limit_of(rows, until)
+  proof the_levels_give_the_change(
+    player.data_levels,
+    followed_by(player.scanner.returned, last),
+    trace_of(rows),
+    setup,
+    limit,
+  )
+  Summary { tally, has_data_changed: has_data_changed(player.data_levels, tally.last, limit) }
 }
 
 // Whether a file's first text gives the same answer as all of it.

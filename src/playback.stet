@@ -2,20 +2,20 @@
 import ./csv_format { is_in_order, levels_hold, limit_of, timebase_of, trace_of }
 import ./csv_row { Row }
 import ./frame { Frame }
-import ./levels { Levels }
+import ./levels { Levels, are_levels_of, holding_adds_no_level }
 import ./scanner { Scanner, Setup }
 import ./stopping { follows, is_finished, needed_size }
 import ./timing { Timebase, Timestamp }
 import ./wanted {
   a_short_trace_is_all_wanted, has_stop, nothing_is_left_out, safe_samples_are_wanted, safe_size,
-  the_rest_is_unwanted, the_stop_is_final, wanted_samples,
+  the_rest_is_unwanted, the_stop_is_final,
 }
 import ./waveform { ended_bursts_in, holding_adds_no_edge, records_all }
 
 pub type Player {
   pub readonly scanner: Scanner,
   pub readonly until: Timestamp?,
-  pub readonly data_levels: Levels = Levels {},                // Of the rows before `until`.
+  pub readonly data_levels: Levels = Levels {},
   pub readonly has_stopped: Bool = false,                      // Whether later rows can't matter.
   start: Timestamp? = none,                                    // The first row's time.
   pub readonly played: ProofOnly<List<Row>> = proof_only([]),  // The rows so far.
@@ -25,14 +25,7 @@ pub type Player {
   claim follows(@scanner.seen, trace_of(@played), @scanner.setup, limit_of(@played, @until))
   claim @has_stopped == has_stop(trace_of(@played), @scanner.setup, limit_of(@played, @until))
   claim records_all(@scanner.returned, ended_bursts_in(@scanner.seen, @scanner.setup))
-  claim @data_levels.has_been_low
-    == any sample in wanted_samples(trace_of(@played), @scanner.setup, limit_of(@played, @until)) {
-      not has_bit(sample, @scanner.setup.data)
-    }
-  claim @data_levels.has_been_high
-    == any sample in wanted_samples(trace_of(@played), @scanner.setup, limit_of(@played, @until)) {
-      has_bit(sample, @scanner.setup.data)
-    }
+  claim are_levels_of(@data_levels, trace_of(@played), @scanner.setup.data)
 
 pub fn Player.new(setup: Setup, until: Timestamp? = none) -> Player {
   proved require setup.gap >= 1
@@ -93,9 +86,21 @@ fn Player.play_row(edit self, row: Row) -> List<Frame> {
     a_short_trace_is_all_wanted(trace_of(@played + [row]), @scanner.setup, limit)
   }
 
+  proof if @start is some(start) {
+    holding_adds_no_level(
+      @data_levels,
+      @scanner.seen,
+      row.time - start - @scanner.seen.size,
+      @scanner.setup.data,
+    )
+  }
+
   if @start is some(start) { @scanner.hold_until(row.time - start) } else { @start = row.time }
-  @data_levels.add([row.sample], @scanner.setup.data)
+  prove are_levels_of(@data_levels, @scanner.seen, @scanner.setup.data)
+  @data_levels.add([row.sample], @scanner.position, @scanner.setup.data)
+  prove are_levels_of(@data_levels, @scanner.seen + [row.sample], @scanner.setup.data)
   @played = proof_only(@played + [row])
+  prove trace_of(@played) == @scanner.seen + [row.sample]
   @scanner.scan([row.sample])
 }
 
@@ -112,6 +117,7 @@ fn Player.play_late_row(edit self, row: Row, until: Timestamp) -> List<Frame> {
   @start = start
   limit = max(until - start, 0)
   at = row.time - start
+  @data_levels.add([row.sample], at, @scanner.setup.data)
   proof one_more_row(
     @scanner.seen,
     earlier,
@@ -128,9 +134,6 @@ fn Player.play_late_row(edit self, row: Row, until: Timestamp) -> List<Frame> {
   }
 
   prove follows(@scanner.seen, trace_of(@played), @scanner.setup, limit)
-  prove wanted_samples(trace_of(@played), @scanner.setup, limit)
-    == wanted_samples(earlier, @scanner.setup, limit)
-      + repeated_byte(earlier.last() else 0, max(limit - earlier.size, 0))
   @has_stopped = is_finished(@scanner, limit, at + 1)
   frames
 }

@@ -30,7 +30,7 @@ test "after each row, the frames are those of the raw trace" (
     expect player.play([Row { time, sample }]) == scanner.scan(held + [sample])
     expect player.scanner.last_frame() == scanner.last_frame()
 
-    data_levels.add(held + [sample], 1)
+    data_levels.add(held + [sample], scanner.position - held.size - 1, 1)
     expect player.data_levels == data_levels
 
     held = List.filled(length - 1, sample)
@@ -42,7 +42,7 @@ test "rows at or after --until's time only finish the frame that's under way" {
   var player = Player.new(Setup { clock: 0, data: 1, gap: 100 }, until: -10)
   expect player.play([Row { time: -50, sample: 0 }, Row { time: -11, sample: 1 }]) == []
   expect player.play([Row { time: 88, sample: 2 }, Row { time: 186, sample: 2 }]) == []
-  expect not player.has_stopped and not player.data_levels.has_changed()
+  expect not player.has_stopped and player.data_levels.first_change() == 138
 
   expect player.play([Row { time: 188, sample: 3 }, Row { time: 189, sample: 0 }]) == []
   expect player.has_stopped

@@ -14,15 +14,16 @@ pub type Verdict = ok | fault
 const mode_width = 7    // As in "falling".
 const value_width = 15  // As in "-0.000061035156".
 
-pub data Tally { frames: Int = 0, faults: Int = 0, first: Frame? = none }
+pub data Tally { frames: Int = 0, faults: Int = 0, first: Frame? = none, last: Frame? = none }
 
 // Returns the frames' lines, and counts them.
 pub fn Tally.lines_for(edit self, frames: [Frame], timebase: Timebase) -> Text {
   claim result == lines_of(frames, timebase)
   claim @frames == old @frames + frames.size and @faults == old @faults + faults_among(frames)
-  claim @first == (old @first else frames.first())
+  claim @first == (old @first else frames.first()) and @last == (frames.last() else old @last)
 
   if @first is none { @first = frames.first() }
+  if frames.last() is some(last) { @last = last }
   var lines = ""
   for frame in frames {
     @frames += 1
