@@ -43,7 +43,6 @@ pub proof fn a_pass_hides_no_fault(bursts: [[ClockEdge]], setup: Setup) {
   }
 
   each_edge_has_one_level(bursts[0])
-  prove every n in 1..bursts.size { bursts[n] == bursts[1..][n - 1] }
 }
 
 spec fn burst_line(burst: [ClockEdge], timebase: Timebase) -> [u8] {

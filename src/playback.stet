@@ -47,11 +47,7 @@ pub fn Player.play(edit self, rows: [Row]) -> List<Frame> {
   until = @until else return @play_early_rows(rows)
   count = rows.partition_point(row => row.time < until)
   var frames = @play_early_rows(rows[..count])
-  for n, row in rows[count..] {
-    invariant @played == old @played + rows[..count + n]
-
-    frames.append(@play_late_row(row, until))
-  }
+  for row in rows[count..] { frames.append(@play_late_row(row, until)) }
 
   frames
 }
@@ -66,11 +62,7 @@ fn Player.play_early_rows(edit self, rows: [Row]) -> List<Frame> {
   claim @scanner.returned == old @scanner.returned + result and @until == old @until
 
   var frames = List<Frame>()
-  for n, row in rows {
-    invariant @scanner.setup == old @scanner.setup and @played == old @played + rows[..n]
-
-    frames.append(@play_row(row))
-  }
+  for row in rows { frames.append(@play_row(row)) }
 
   frames
 }
@@ -96,11 +88,9 @@ fn Player.play_row(edit self, row: Row) -> List<Frame> {
   }
 
   if @start is some(start) { @scanner.hold_until(row.time - start) } else { @start = row.time }
-  prove are_levels_of(@data_levels, @scanner.seen, @scanner.setup.data)
   @data_levels.add([row.sample], @scanner.position, @scanner.setup.data)
   prove are_levels_of(@data_levels, @scanner.seen + [row.sample], @scanner.setup.data)
   @played = proof_only(@played + [row])
-  prove trace_of(@played) == @scanner.seen + [row.sample]
   @scanner.scan([row.sample])
 }
 

@@ -135,7 +135,6 @@ pub proof fn the_tally_gives_the_verdict(
 
   if frames.size > 0 {
     decoding_gives_the_content(frames[0], bursts[0])
-    prove bursts == [bursts[0]] + bursts[1..]
     prove faults_in(bursts) == faults_in([bursts[0]]) + faults_in(bursts[1..])
   }
 }

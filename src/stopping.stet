@@ -103,10 +103,4 @@ pub proof fn the_levels_give_the_change(
 
   spec samples = wanted_samples(trace, setup, limit)
   claim has_data_changed(data_levels, frames.last(), limit) == data_changes_in(samples, setup)
-
-  if data_levels.first_low is some(low)
-      and data_levels.first_high is some(high)
-      and max(low, high) < samples.size {
-    prove has_bit(samples[high], setup.data) and not has_bit(samples[low], setup.data)
-  }
 }

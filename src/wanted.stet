@@ -115,7 +115,6 @@ proof fn early_edges_are_samples(trace: [u8], setup: Setup, limit: Size) {
 
   if trace.size > 0 {
     early_edges_are_samples(trace[..trace.size - 1], setup, limit)
-    edges_are_inside(trace[..trace.size - 1], setup)
   }
 }
 
@@ -236,5 +235,4 @@ pub proof fn a_heard_line_is_not_dead(
   claim data_changes_in(samples, setup)
 
   wanted_edges_are_samples(trace, setup, limit)
-  prove has_bit(samples[high.at], setup.data) and not has_bit(samples[low.at], setup.data)
 }
