@@ -1,10 +1,10 @@
 # Notes
 
 ## Open questions
-- **Should `--until` finish a frame that's under way at SECONDS?** Its ticket says to stop reading
-  there, but also wants that frame, whose time is earlier. Dropping it would break rule 5. Cutting it
-  would fail a good frame, and could give a reading for one with too many edges, against rule 2. So the
-  tool reads on until that frame ends, for at most 48 gaps. The exact rule is under `--until` below.
+- **Should a file fail if it's cut and then refilled before the tool reaches the cut?** Rule 12 says so,
+  but the tool then sees only a file that was rewritten or has grown, and neither of those is an error.
+  So it fails only if a read comes up short. Failing every file whose modification time changes would
+  close this gap, but would also fail one that only grows.
 
 ## Rules that must always hold
 1. The bits of a word are exactly the data levels at the edges that its frame's mode dictates, most

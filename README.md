@@ -214,13 +214,13 @@ that are checked at run time.
   handed to standard output. They trust Stet's library, and assume that memory doesn't run out.
 - They say what the tool has printed and which code it gives if it exits, but not that it does exit.
   That's only tested, at the end of a trace and at `--until`'s stop with the pipe still open.
-- They assume that the file isn't changed while it's read. They show that the check for a cut comes
-  before any verdict on a trace that has ended, but that it sees each cut is only tested.
+- They assume that the file isn't changed while it's read. They show that an input's end is accepted
+  only after the check for a cut, but not that the check is right.
 - They show which number is printed as a value, but not its digits, which Stet's library writes.
-- They're about the protocol as src/waveform.stet defines it, and the lines as src/listing.stet
-  does. NaN is defined in src/reading.stet, time in src/timing.stet, CSV in src/csv_format.stet,
-  and `--until` in src/wanted.stet. No proof can say that a real sensor or analyzer works that way.
-  That rests on the owner's word, which NOTES.md records as rules.
+- They're about the protocol as src/waveform.stet defines it, and the lines and which frames count
+  as src/listing.stet does. NaN is defined in src/reading.stet, time in src/timing.stet, CSV in
+  src/csv_format.stet, and `--until` in src/wanted.stet. No proof can say that a real sensor or analyzer
+  works that way. That rests on the owner's word, which NOTES.md records as rules.
 
 ## What's only tested
 
@@ -228,9 +228,10 @@ that are checked at run time.
 - Parsing the command line, its defaults, the help's text, and reading standard input when no file is
   named. So is choosing the format, from `--format` or the file's name.
 - That `--until` reads its time as a CSV does.
+- That a file that's cut is noticed, and that one that's left alone or grows isn't taken for one.
 - That no more lines are printed once a failed read has been reported.
-- The messages on standard error, including those of a dead data line and a bad line, and which of 3
-  and 141 a failed write gives.
+- The messages on standard error, including those of a dead data line, a bad line and a file that's
+  cut, and which of 3 and 141 a failed write gives.
 - That a long rest in a CSV takes no time. That memory doesn't grow was only measured.
 
 The tests also compare the whole command with a model on noisy traces, interrupt a live pipe, and
@@ -239,7 +240,8 @@ program on every word in each mode, on a 4 GiB trace, and on a file that shrinks
 CSV, they compare drawn captures with their raw traces, with and without a bad line, end or fail a read
 after every byte, and run every word in a file that spans the longest possible time. For `--until`, they
 put its time at each sample of a short trace, fail a read on either side of the stop, and compare drawn
-captures with their lines without the option.
+captures with their lines without the option. They also begin a capture at each sample of a frame, and
+cut real files at drawn places: named, redirected, partly read and open for writing.
 
 ## What's checked at run time
 

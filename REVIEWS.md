@@ -83,7 +83,7 @@ which is a good frame from -0.0002 to -0.000012.
        (head -c 500 examples/bench.bin; cat /dev/zero) | tmp/halfdecode --rate 1000000 --until 2
 
 3. **What comes just after SECONDS can fail a frame that had all its edges before it.** The tool reads on
-   until that frame's rest is complete, where the ticket says to stop. This is NOTES.md's open question.
+   until that frame's rest is complete, where the ticket says to stop. The owner has kept this.
    With `--format csv --until 0`:
    - `one`, and then noise in the rows `0.00005,1,0` and `0.00006,0,0`, gives `too many edges (50, not
      48)` and exit code 1. So to leave out a switch-off, put SECONDS before the last frame if the noise
@@ -96,7 +96,7 @@ which is a good frame from -0.0002 to -0.000012.
    killed. A test station needs its own timeout.
 5. **A good reading can come with "the data never changes".** That's when SECONDS is in the first frame,
    before the data's first change. `--until -0.000199 examples/bench.csv` prints `21.5  ok`, and then that
-   message, with exit code 1. The ticket asked for this.
+   message, with exit code 1. The ticket asked for this. It's since been mended.
 
 ## Third independent review, 2027-01-07, where the second didn't look
 
@@ -125,10 +125,11 @@ Tried on the built program:
    message, and exited with 0. With `head -c 0` it exits with 2, and with no cut, 1. The cut is also missed
    with `--until`, and in a CSV whose header was skipped. And such a file is read past its first size if it
    grows, where README.md says that it's "read only as far as it had got at the start".
+   The cut is now noticed, and README.md says which files are read past their first size.
 
 ### Gaps, for the owner to decide
 README.md and NOTES.md allow each of these. The first two give a wrong reading that says `ok`, with exit
-code 0.
+code 0. The owner has since had 3 and 5 mended.
 
 1. **One lost row of a CSV can change a reading.** The next row shows the clock's new level too, so the
    edge moves there and takes the next bit, and there are still 48. Of the 88 rows that can be dropped from
