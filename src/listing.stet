@@ -24,7 +24,7 @@ pub spec fn is_clean(bursts: [[ClockEdge]], setup: Setup) -> Bool {
 }
 
 // Whether the first burst is cut by the trace's start.
-pub spec fn begins_with_a_cut(bursts: [[ClockEdge]], setup: Setup) -> Bool {
+spec fn begins_with_a_cut(bursts: [[ClockEdge]], setup: Setup) -> Bool {
   bursts.first() is some(burst)
     and burst.size < 48
     and burst.first() is some(edge)

@@ -12,17 +12,17 @@ pub type Unreadable = cut | failed(io.Error)
 // What's known of the trace's file from before it was read.
 pub type Source {
   path: Path,
-  unguarded: io.Stat?,  // The file as it was, if the library wouldn't notice a cut.
+  unwatched: io.Stat?,  // The file as it was, if the library wouldn't notice a cut.
 }
 
 pub fn Source.new(input: io.Reader, path: Path?) -> Source {
-  if path is some(named) { return Source { path: named, unguarded: none } }
+  if path is some(named) { return Source { path: named, unwatched: none } }
 
   // If the system won't say what standard input is, it may be a pipe, which still has to be read.
   if input.size() is none and stat_if_possible(stdin_path) is some(stat) and stat.kind is :file {
-    Source { path: stdin_path, unguarded: stat }
+    Source { path: stdin_path, unwatched: stat }
   } else {
-    Source { path: stdin_path, unguarded: none }
+    Source { path: stdin_path, unwatched: none }
   }
 }
 
@@ -45,7 +45,7 @@ fn Source.explain(self, take cause: io.Error, input: io.Reader) -> Unreadable {
 // Fails if the input has ended only because its file was cut. One that hasn't changed is whole,
 // even if it's shorter than its size says, as files in /sys are.
 pub fn Source.check_end(self) {
-  first = @unguarded else return
+  first = @unwatched else return
   stat = io.stat(@path) catch cause { fail Unreadable.failed(cause) }
   now = stat else fail Unreadable.failed(io.error(@path, :missing))
   if now != first and is_cut(first.size, now.size, stdin_offset()) { fail Unreadable.cut }

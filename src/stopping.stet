@@ -84,7 +84,7 @@ pub fn scan_needed(edit scanner: Scanner, samples: [u8], limit: Size?) -> List<F
 }
 
 // Whether the data changed before the limit, or by the last edge of the last frame that has a line.
-// What was read after those doesn't count, since that depends on how the trace arrived.
+// The levels may be of more than that, since the trace is read in pieces.
 pub fn has_data_changed(data_levels: Levels, last: Frame?, limit: Size?) -> Bool {
   change = data_levels.first_change() else return false
   size = limit else return true

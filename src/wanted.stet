@@ -17,7 +17,7 @@ pub spec fn wanted_samples(trace: [u8], setup: Setup, limit: Size?) -> [u8] {
 }
 
 // How many samples there are, up to and including the last edge's.
-pub spec fn end_of(bursts: [[ClockEdge]]) -> Int {
+spec fn end_of(bursts: [[ClockEdge]]) -> Int {
   if bursts.last() is some(burst) and burst.last() is some(edge) { edge.at + 1 } else { 0 }
 }
 
