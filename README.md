@@ -37,6 +37,9 @@ if the output can't be written, and 141 if the output's reader goes away, as aft
 fails partway, the frames that had ended keep their lines. `--help` gives 0, or 3 or 141 in the same
 way.
 
+A pass doesn't say how many readings there were. **A sensor that dies after one frame passes,** so a test
+station has to count the lines too.
+
 ## CSV
 
 Many analyzers export a row for each change, with its time in seconds and then the channels' levels.
@@ -71,9 +74,12 @@ the first row to the last, so the rest of this page applies to them too. The lim
   a digit or a minus sign. So with no header, a first row such as `.5,0,0` is ignored.
 
 A bad line stops the tool, with exit code 2 and a message such as this one. The frames that a rest had
-ended by the last good row keep their lines. NOTES.md has the exact rules.
+ended by the last good row keep their lines.
 
     halfdecode: line 7: channel 1 must be 0 or 1
+
+A row that's missing isn't noticed. So **one lost row can give a wrong reading that says `ok`,** since
+its edge moves to the next row, and takes the data from there. NOTES.md has the format's finer points.
 
 ## Stopping at a given time
 
@@ -94,6 +100,10 @@ line or a failed read after the stop isn't reported.
   The tool then stops, and the line counts the edges so far.
 - SECONDS is the trace's time, and not the wall clock's. A pipe that goes silent before the stop is
   still waited for, as a CSV is while its analyzer has no change to report.
+- **One damaged time in a CSV can end the run, perhaps as a pass.** A row whose time jumps past SECONDS
+  is the stop, and only the next row would have shown that it's wrong.
+- **A second run on the same pipe misses what the first read past its stop,** since input is read in
+  pieces. So each verdict needs its own capture.
 - The check for a dead data line goes by the samples before SECONDS, and on to the last edge that a line
   counts, if that's later. Its message, and the one for no frames, end in `never changes before --until`.
 
