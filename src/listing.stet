@@ -5,7 +5,8 @@ import ./frame { Decoded }
 import ./reading { has_nan_pattern }
 import ./scanner { Setup }
 import ./timing { Timebase, time_text }
-import ./waveform { ClockEdge, content_of, each_edge_has_one_level }
+import ./verdict { Verdict }
+import ./waveform { ClockEdge, content_of, data_changes_in, each_edge_has_one_level }
 
 // The whole output: a line for each burst of clock edges, in order, and nothing else.
 pub spec fn listing_of(bursts: [[ClockEdge]], timebase: Timebase) -> [u8] {
@@ -17,14 +18,21 @@ pub spec fn faults_in(bursts: [[ClockEdge]]) -> Int {
   bursts.count(burst => not is_number(content_of(burst)))
 }
 
+// The verdict on the bursts that get lines, and the samples that are checked for a dead data line.
+pub spec fn verdict_on(bursts: [[ClockEdge]], samples: [u8], setup: Setup) -> Verdict {
+  if bursts.is_empty() { return :no_frames }
+  if not data_changes_in(samples, setup) { return :dead_data }
+  if is_clean(bursts, setup) { :pass } else { :bad_frames }
+}
+
 // Whether there's at least one burst that counts toward the exit code, and each holds a number.
 pub spec fn is_clean(bursts: [[ClockEdge]], setup: Setup) -> Bool {
-  counted = if begins_with_a_cut(bursts, setup) { bursts[1..] } else { bursts }
+  counted = if is_first_cut_by_start(bursts, setup) { bursts[1..] } else { bursts }
   counted.size > 0 and every burst in counted { is_number(content_of(burst)) }
 }
 
-// Whether the first burst is cut by the trace's start.
-spec fn begins_with_a_cut(bursts: [[ClockEdge]], setup: Setup) -> Bool {
+// Whether the first burst may be short only because the trace began inside it.
+spec fn is_first_cut_by_start(bursts: [[ClockEdge]], setup: Setup) -> Bool {
   bursts.first() is some(burst)
     and burst.size < 48
     and burst.first() is some(edge)

@@ -16,22 +16,16 @@ import ./csv_parser { BadLine, Parser }
 import ./csv_row { Row }
 import ./csv_time { parse_time }
 import ./levels { Levels, are_levels_of }
-import ./listing { faults_in, is_clean, listing_of }
+import ./listing { faults_in, is_clean, listing_of, verdict_on }
 import ./playback { Player }
-import ./report {
-  Tally, faults_among, frames_give_the_listing, lines_of, the_tally_gives_the_verdict,
-}
+import ./report { Tally, faults_among, frames_give_the_listing, lines_of }
 import ./scanner { Channel, Scanner, Setup, followed_by }
 import ./shrinking { Source, Unreadable }
-import ./stopping {
-  follows, has_data_changed, is_finished, scan_needed, the_levels_give_the_change,
-}
+import ./stopping { follows, is_finished, scan_needed }
 import ./timing { Rate, Timebase, Timestamp, is_rounded_up, nanoseconds_per_second, samples_before }
+import ./verdict { Verdict, the_verdict_is_the_traces, verdict_for }
 import ./wanted { has_stop, the_stop_is_final, wanted_bursts, wanted_samples }
 import ./waveform { bursts_in, data_changes_in, ended_bursts_in, records_all }
-
-// What's known of a trace that was read to its end, or to the stop for --until.
-data Summary { tally: Tally, has_data_changed: Bool }
 
 spec fn is_before_stop(trace: [u8], setup: Setup, limit: Size?) -> Bool {
   not has_stop(trace, setup, limit)
@@ -45,7 +39,7 @@ fn decode_raw(
   setup: Setup,
   timebase: Timebase,
   limit: Size?,
-) -> Summary {
+) -> Verdict {
   proved require setup.gap >= 1
   proved require input.position() == 0 and input.end == system.no_limit
   proved require input.buffered().is_empty()
@@ -58,10 +52,7 @@ fn decode_raw(
     if succeeds and io.holds(old input.name, trace) {
       bursts = wanted_bursts(trace, setup, limit)
       io.printed() == listing_of(bursts, timebase)
-        and result.tally.frames == bursts.size
-        and result.tally.faults == faults_in(bursts)
-        and result.tally.is_clean(setup) == is_clean(bursts, setup)
-        and result.has_data_changed == data_changes_in(wanted_samples(trace, setup, limit), setup)
+        and result == verdict_on(bursts, wanted_samples(trace, setup, limit), setup)
     }
   }
 
@@ -157,20 +148,15 @@ fn decode_raw(
   prove tally.frames == bursts_in(scanner.seen, setup).size
   prove tally.faults == faults_among(followed_by(scanner.returned, last))
   prove tally.faults == faults_in(bursts_in(scanner.seen, setup))
-  proof the_tally_gives_the_verdict(
+  proof the_verdict_is_the_traces(
     tally,
-    followed_by(scanner.returned, last),
-    bursts_in(scanner.seen, setup),
-    setup,
-  )
-  proof the_levels_give_the_change(
     data_levels,
     followed_by(scanner.returned, last),
     received,
     setup,
     limit,
   )
-  Summary { tally, has_data_changed: has_data_changed(data_levels, tally.last, limit) }
+  verdict_for(tally, data_levels, setup, limit)
 }
 
 // The lines of the frames that a rest has ended by the last of these rows.
@@ -183,7 +169,7 @@ spec fn are_before_stop(rows: [Row], setup: Setup, until: Timestamp?) -> Bool {
 }
 
 // Prints each piece's frames before it reads the next, and stops at a bad line as at a failed read.
-fn decode_csv(edit input: io.Reader, source: Source, setup: Setup, until: Timestamp?) -> Summary {
+fn decode_csv(edit input: io.Reader, source: Source, setup: Setup, until: Timestamp?) -> Verdict {
   proved require setup.gap >= 1
   proved require input.position() == 0 and input.end == system.no_limit
   proved require input.buffered().is_empty()
@@ -200,10 +186,7 @@ fn decode_csv(edit input: io.Reader, source: Source, setup: Setup, until: Timest
       bursts = wanted_bursts(trace, setup, limit)
       (not table.is_bad or has_stop(trace, setup, limit))
         and io.printed() == listing_of(bursts, timebase_of(table.rows))
-        and result.tally.frames == bursts.size
-        and result.tally.faults == faults_in(bursts)
-        and result.tally.is_clean(setup) == is_clean(bursts, setup)
-        and result.has_data_changed == data_changes_in(wanted_samples(trace, setup, limit), setup)
+        and result == verdict_on(bursts, wanted_samples(trace, setup, limit), setup)
     }
   }
 
@@ -340,22 +323,17 @@ fn decode_csv(edit input: io.Reader, source: Source, setup: Setup, until: Timest
   prove io.printed() == listing_of(bursts, timebase_of(rows))
   prove tally.faults == faults_among(followed_by(player.scanner.returned, last))
   prove tally.faults == faults_in(bursts)
-  proof the_tally_gives_the_verdict(
-    tally,
-    followed_by(player.scanner.returned, last),
-    bursts,
-    setup,
-  )
   limit = samples_before(until, player.timebase())
   prove limit == limit_of(rows, until)
-  proof the_levels_give_the_change(
+  proof the_verdict_is_the_traces(
+    tally,
     player.data_levels,
     followed_by(player.scanner.returned, last),
     trace_of(rows),
     setup,
     limit,
   )
-  Summary { tally, has_data_changed: has_data_changed(player.data_levels, tally.last, limit) }
+  verdict_for(tally, player.data_levels, setup, limit)
 }
 
 // Whether a file's first text gives the same answer as all of it.
@@ -408,6 +386,23 @@ proof fn lines_are_the_listing(player: Player) {
 // it's given a piece's lines at once. Most pieces of a quiet trace have none.
 fn print(lines: Str) {
   if not lines.is_empty() { io.write_stdout(lines) }
+}
+
+// Says why a trace failed, unless its lines already do.
+fn report_verdict(verdict: Verdict, setup: Setup, until: Timestamp?) -> u8 {
+  never_changes: LogLine = if until is none {
+    "never changes"
+  } else {
+    "never changes before --until"
+  }
+
+  match verdict {
+    :pass => 0
+    :no_frames =>
+      io.report(1, "halfdecode: no frames: the clock, on channel {setup.clock}, {never_changes}")
+    :dead_data => io.report(1, "halfdecode: the data, on channel {setup.data}, {never_changes}")
+    :bad_frames => 1
+  }
 }
 
 fn report_failed_read(unreadable: Unreadable, name: Str) -> u8 {
@@ -540,7 +535,7 @@ fn main() -> u8 {
 
   source = Source.new(input, options.trace?.path())
   until = options.until?.time
-  summary = match format_of(options) {
+  verdict = match format_of(options) {
     :raw => decode_raw(
       edit input,
       source,
@@ -557,22 +552,5 @@ fn main() -> u8 {
     }
   }
 
-  never_changes: LogLine = if until is none {
-    "never changes"
-  } else {
-    "never changes before --until"
-  }
-
-  if summary.tally.frames == 0 {
-    return io.report(
-      1,
-      "halfdecode: no frames: the clock, on channel {setup.clock}, {never_changes}",
-    )
-  }
-
-  if not summary.has_data_changed {
-    return io.report(1, "halfdecode: the data, on channel {setup.data}, {never_changes}")
-  }
-
-  if summary.tally.is_clean(setup) { 0 } else { 1 }
+  report_verdict(verdict, setup, until)
 }

@@ -2,19 +2,24 @@
 import codec
 import ./frame { Broken, Frame, Word, edges_per_frame }
 import ./listing {
-  fault_column, faults_in, hex_digits, is_clean, is_number, line_text, listing_of, mode_column,
+  fault_column, faults_in, hex_digits, is_number, line_text, listing_of, mode_column,
 }
 import ./reading { Reading }
-import ./scanner { Setup }
 import ./timing { Timebase }
 import ./waveform { ClockEdge, decoding_gives_the_content, records_all }
 
-pub type Verdict = ok | fault
+pub type LineStatus = ok | fault
 
 const mode_width = 7    // As in "falling".
 const value_width = 15  // As in "-0.000061035156".
 
-pub data Tally { frames: Int = 0, faults: Int = 0, first: Frame? = none, last: Frame? = none }
+// What the verdict needs to know of the frames that have had lines.
+pub data Tally {
+  frames: Int = 0,
+  faults: Int = 0,
+  first: Frame? = none,  // Its fault doesn't count, if it's cut by the start.
+  last: Frame? = none,   // With `--until`, a change of the data counts as far as its last edge.
+}
 
 // Returns the frames' lines, and counts them.
 pub fn Tally.lines_for(edit self, frames: [Frame], timebase: Timebase) -> Text {
@@ -33,15 +38,8 @@ pub fn Tally.lines_for(edit self, frames: [Frame], timebase: Timebase) -> Text {
   lines
 }
 
-// Whether some frame is ok, and so is every other, apart from a first one that's cut by the start.
-pub fn Tally.is_clean(self, setup: Setup) -> Bool {
-  excused =
-    Int(@first is some(frame) and frame.edge_count < edges_per_frame and frame.start < setup.gap)
-  @frames > excused and @faults == excused
-}
-
 // Adds a frame's line to the output. A column that doesn't apply has a dash.
-pub fn add_line(edit out: Text, frame: Frame, timebase: Timebase) -> Verdict {
+pub fn add_line(edit out: Text, frame: Frame, timebase: Timebase) -> LineStatus {
   claim out == old out + line_text(frame.start, frame.edge_count, frame.decode(), timebase)
 
   // Only a whole frame that holds a number is ok, and every such frame is.
@@ -118,23 +116,5 @@ pub proof fn frames_give_the_listing(frames: [Frame], bursts: [[ClockEdge]], tim
     spec n = frames.size - 1
     frames_give_the_listing(frames[..n], bursts[..n], timebase)
     decoding_gives_the_content(frames[n], bursts[n])
-  }
-}
-
-pub proof fn the_tally_gives_the_verdict(
-  tally: Tally,
-  frames: [Frame],
-  bursts: [[ClockEdge]],
-  setup: Setup,
-) {
-  require records_all(frames, bursts)
-  require tally.frames == bursts.size and tally.faults == faults_in(bursts)
-  require tally.first == frames.first()
-
-  claim tally.is_clean(setup) == is_clean(bursts, setup)
-
-  if frames.size > 0 {
-    decoding_gives_the_content(frames[0], bursts[0])
-    prove faults_in(bursts) == faults_in([bursts[0]]) + faults_in(bursts[1..])
   }
 }

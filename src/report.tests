@@ -1,13 +1,13 @@
 import ./value_model { value_text }
 
 // Reports a frame whose data holds still through each pulse, so that every mode sees the same bits.
-fn line_for(status: u8, word: u16, edge_count: Size = 48) -> (Text, Verdict) {
+fn line_for(status: u8, word: u16, edge_count: Size = 48) -> (Text, LineStatus) {
   bits = u64(status) * 0x1_0000 + word
   var levels = u64(0), out = ""
   for bit in reverse 0..24 { levels = levels * 4 + ((bits >> bit) & 1) * 0b11 }
   frame = Frame { start: 1500, end: 2000, first_edge: :rising, edge_count, levels }
-  verdict = add_line(edit out, frame, :from_zero(1000))
-  (out, verdict)
+  line_status = add_line(edit out, frame, :from_zero(1000))
+  (out, line_status)
 }
 
 test "a reading has its time, mode, raw bits and value" {

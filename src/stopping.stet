@@ -4,13 +4,12 @@
 // A frame that's under way at the limit is scanned to its end, since only then is it known to be
 // whole. No later frame is begun, so every frame that the scanner finds is wanted.
 import ./frame { Frame, edges_per_frame }
-import ./levels { Levels, are_levels_of }
 import ./scanner { Scanner, Setup }
 import ./wanted {
   has_stop, is_all_wanted, nothing_is_left_out, safe_samples_are_wanted, safe_size,
-  the_rest_is_unwanted, wanted_bursts, wanted_samples,
+  the_rest_is_unwanted, wanted_bursts,
 }
-import ./waveform { bursts_in, data_changes_in, ended_bursts_in, records_all }
+import ./waveform { bursts_in, ended_bursts_in, records_all }
 
 // Whether just the wanted bursts of a trace have been scanned, and all of it until the stop.
 pub spec fn follows(scanned: [u8], trace: [u8], setup: Setup, limit: Size?) -> Bool {
@@ -81,26 +80,4 @@ pub fn scan_needed(edit scanner: Scanner, samples: [u8], limit: Size?) -> List<F
   }
 
   frames
-}
-
-// Whether the data changed before the limit, or by the last edge of the last frame that has a line.
-// The levels may be of more than that, since the trace is read in pieces.
-pub fn has_data_changed(data_levels: Levels, last: Frame?, limit: Size?) -> Bool {
-  change = data_levels.first_change() else return false
-  size = limit else return true
-  change < size or (last is some(frame) and change <= frame.end)
-}
-
-pub proof fn the_levels_give_the_change(
-  data_levels: Levels,
-  frames: [Frame],
-  trace: [u8],
-  setup: Setup,
-  limit: Size?,
-) {
-  require are_levels_of(data_levels, trace, setup.data)
-  require records_all(frames, wanted_bursts(trace, setup, limit))
-
-  spec samples = wanted_samples(trace, setup, limit)
-  claim has_data_changed(data_levels, frames.last(), limit) == data_changes_in(samples, setup)
 }
