@@ -18,7 +18,7 @@ import ./csv_time { parse_time }
 import ./levels { Levels, are_levels_of }
 import ./listing { faults_in, is_clean, listing_of, verdict_on }
 import ./playback { Player }
-import ./report { Tally, faults_among, frames_give_the_listing, lines_of }
+import ./report { Tally, faults_among, frames_give_the_listing, is_tally_of, lines_of }
 import ./scanner { Channel, Scanner, Setup, followed_by }
 import ./shrinking { Source, Unreadable }
 import ./stopping { follows, is_finished, scan_needed }
@@ -104,9 +104,7 @@ fn decode_raw(
 
     invariant records_all(scanner.returned, ended_bursts_in(scanner.seen, setup))
     invariant io.printed() == lines_of(scanner.returned, timebase)
-    invariant tally.frames == scanner.returned.size
-    invariant tally.faults == faults_among(scanner.returned)
-    invariant tally.first == scanner.returned.first() and tally.last == scanner.returned.last()
+    invariant is_tally_of(tally, scanner.returned)
     invariant are_levels_of(data_levels, received, setup.data)
 
     proof frames_give_the_listing(scanner.returned, ended_bursts_in(scanner.seen, setup), timebase)
@@ -136,27 +134,7 @@ fn decode_raw(
   }
 
   prove are_levels_of(data_levels, received, setup.data)
-  last = scanner.last_frame()
-  if last is some(frame) { print(tally.lines_for([frame], timebase)) }
-  proof frames_give_the_listing(
-    followed_by(scanner.returned, last),
-    bursts_in(scanner.seen, setup),
-    timebase,
-  )
-  prove io.printed() == lines_of(followed_by(scanner.returned, last), timebase)
-  prove io.printed() == listing_of(bursts_in(scanner.seen, setup), timebase)
-  prove tally.frames == bursts_in(scanner.seen, setup).size
-  prove tally.faults == faults_among(followed_by(scanner.returned, last))
-  prove tally.faults == faults_in(bursts_in(scanner.seen, setup))
-  proof the_verdict_is_the_traces(
-    tally,
-    data_levels,
-    followed_by(scanner.returned, last),
-    received,
-    setup,
-    limit,
-  )
-  verdict_for(tally, data_levels, setup, limit)
+  finish(edit tally, scanner, data_levels, timebase, limit, proof_only(received))
 }
 
 // The lines of the frames that a rest has ended by the last of these rows.
@@ -253,10 +231,7 @@ fn decode_csv(edit input: io.Reader, source: Source, setup: Setup, until: Timest
     invariant player.scanner.setup == setup and player.played == table_of(parser.used, setup).rows
     invariant player.until == until and not player.has_stopped
     invariant io.printed() == lines_of(player.scanner.returned, timebase_of(player.played))
-    invariant tally.frames == player.scanner.returned.size
-    invariant tally.faults == faults_among(player.scanner.returned)
-    invariant tally.first == player.scanner.returned.first()
-    invariant tally.last == player.scanner.returned.last()
+    invariant is_tally_of(tally, player.scanner.returned)
 
     proof lines_are_the_listing(player)
 
@@ -310,30 +285,57 @@ fn decode_csv(edit input: io.Reader, source: Source, setup: Setup, until: Timest
     }
   }
 
-  last = player.scanner.last_frame()
-  if last is some(frame) { print(tally.lines_for([frame], player.timebase())) }
-  proof frames_give_the_listing(
-    followed_by(player.scanner.returned, last),
-    bursts_in(player.scanner.seen, setup),
-    timebase_of(player.played),
-  )
-  spec rows = table_of(parser.used, setup).rows
-  prove io.printed() == lines_of(followed_by(player.scanner.returned, last), timebase_of(rows))
-  spec bursts = wanted_bursts(trace_of(rows), setup, limit_of(rows, until))
-  prove io.printed() == listing_of(bursts, timebase_of(rows))
-  prove tally.faults == faults_among(followed_by(player.scanner.returned, last))
-  prove tally.faults == faults_in(bursts)
   limit = samples_before(until, player.timebase())
-  prove limit == limit_of(rows, until)
-  proof the_verdict_is_the_traces(
-    tally,
+  prove limit == limit_of(player.played, until)
+  spec trace = trace_of(player.played)
+  finish(
+    edit tally,
+    player.scanner,
     player.data_levels,
-    followed_by(player.scanner.returned, last),
-    trace_of(rows),
-    setup,
+    player.timebase(),
     limit,
+    proof_only(trace),
   )
-  verdict_for(tally, player.data_levels, setup, limit)
+}
+
+// Prints the line of a frame that no rest has ended, since the end of the wanted trace counts as
+// one, and returns the verdict. `trace` is all that was read, of which less may have been scanned.
+fn finish(
+  edit tally: Tally,
+  scanner: Scanner,
+  data_levels: Levels,
+  timebase: Timebase,
+  limit: Size?,
+  trace: ProofOnly<List<u8>>,
+) -> Verdict {
+  spec setup = scanner.setup
+  spec bursts = wanted_bursts(trace, setup, limit)
+
+  proved require bursts_in(scanner.seen, setup) == bursts
+  proved require is_tally_of(tally, scanner.returned)
+  proved require are_levels_of(data_levels, trace, setup.data)
+
+  claim if succeeds {
+    io.printed() is some(last_line)
+      and lines_of(scanner.returned, timebase) + last_line == listing_of(bursts, timebase)
+  }
+
+  claim if succeeds {
+    tally.frames == bursts.size and tally.faults == faults_in(bursts)
+  }
+
+  claim if succeeds {
+    result == verdict_on(bursts, wanted_samples(trace, setup, limit), setup)
+  }
+
+  last = scanner.last_frame()
+  if last is some(frame) { print(tally.lines_for([frame], timebase)) }
+
+  spec frames = followed_by(scanner.returned, last)
+  prove is_tally_of(tally, frames)
+  proof frames_give_the_listing(frames, bursts, timebase)
+  proof the_verdict_is_the_traces(tally, data_levels, frames, trace, setup, limit)
+  verdict_for(tally, data_levels, scanner.setup, limit)
 }
 
 // Whether a file's first text gives the same answer as all of it.

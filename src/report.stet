@@ -21,6 +21,13 @@ pub data Tally {
   last: Frame? = none,   // With `--until`, a change of the data counts as far as its last edge.
 }
 
+pub spec fn is_tally_of(tally: Tally, frames: [Frame]) -> Bool {
+  tally.frames == frames.size
+    and tally.faults == faults_among(frames)
+    and tally.first == frames.first()
+    and tally.last == frames.last()
+}
+
 // Returns the frames' lines, and counts them.
 pub fn Tally.lines_for(edit self, frames: [Frame], timebase: Timebase) -> Text {
   claim result == lines_of(frames, timebase)

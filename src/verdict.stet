@@ -63,7 +63,7 @@ pub proof fn the_verdict_is_the_traces(
   the_levels_give_the_change(data_levels, frames, trace, setup, limit)
 }
 
-proof fn the_tally_judges_the_frames(
+pub proof fn the_tally_judges_the_frames(
   tally: Tally,
   frames: [Frame],
   bursts: [[ClockEdge]],
@@ -81,7 +81,7 @@ proof fn the_tally_judges_the_frames(
   }
 }
 
-proof fn the_levels_give_the_change(
+pub proof fn the_levels_give_the_change(
   data_levels: Levels,
   frames: [Frame],
   trace: [u8],
