@@ -17,6 +17,10 @@ import ./csv_row { Row }
 import ./csv_time { parse_time }
 import ./levels { Levels, are_levels_of }
 import ./listing { faults_in, is_clean, listing_of, verdict_on }
+import ./messages {
+  report_bad_line, report_command_line, report_failed_open, report_failed_read, report_failed_write,
+  report_verdict,
+}
 import ./playback { Player }
 import ./report { Tally, faults_among, frames_give_the_listing, is_tally_of, lines_of }
 import ./scanner { Channel, Scanner, Setup, followed_by }
@@ -390,52 +394,6 @@ fn print(lines: Str) {
   if not lines.is_empty() { io.write_stdout(lines) }
 }
 
-// Says why a trace failed, unless its lines already do.
-fn report_verdict(verdict: Verdict, setup: Setup, until: Timestamp?) -> u8 {
-  never_changes: LogLine = if until is none {
-    "never changes"
-  } else {
-    "never changes before --until"
-  }
-
-  match verdict {
-    :pass => 0
-    :no_frames =>
-      io.report(1, "halfdecode: no frames: the clock, on channel {setup.clock}, {never_changes}")
-    :dead_data => io.report(1, "halfdecode: the data, on channel {setup.data}, {never_changes}")
-    :bad_frames => 1
-  }
-}
-
-fn report_failed_read(unreadable: Unreadable, name: Str) -> u8 {
-  match unreadable {
-    :cut => io.report(2, "halfdecode: {quoted_line(name)}: it got shorter while it was read")
-    :failed(cause) => io.report(2, "halfdecode: {cause}")
-  }
-}
-
-fn report_failed_write(cause: io.Error) -> u8 {
-  if cause.reason is :closed { return 141 }  // As SIGPIPE would, after `| head`.
-  io.report(3, "halfdecode: the output is incomplete: {cause}")
-}
-
-// Prints the help, or says what's wrong with the command line, and returns the exit code.
-fn explain(stop: cli.Error) -> u8 {
-  match stop.reason {
-    :help => {
-      help = stop.help.map(line => line.unquoted() + "\n").join("")
-      print(help) catch cause { return report_failed_write(cause) }
-      0
-    }
-    // The library would ask for a length of time, which 1.5us already is.
-    :bad_duration => {
-      rule: LogLine = "a whole number of microseconds, with a unit, such as 20us or 2ms"
-      cli.report(cli.invalid(program, "--gap must be {rule}"))
-    }
-    else => cli.report(stop)
-  }
-}
-
 fn main() -> u8 {
   claim never uses files except [files.read]
   claim never uses programs
@@ -515,7 +473,7 @@ fn main() -> u8 {
   claim if io.write_stdout failed _ { result == 3 or result == 141 }
   claim never uses Stdout except [io.write_stdout, cli.read, cli.report]
   claim before cli.read<Options>(prints_help: prints_help) { not prints_help }
-  claim before cli.report(stop) { stop.reason is not :help }
+  claim before cli.report(error) { error.reason is not :help }
 
   // Nothing else keeps a trace from being decoded, once the options are accepted.
   claim cli.read<Options>(_, _, _, _, _) called
@@ -527,13 +485,11 @@ fn main() -> u8 {
       or io.reader_or_stdin failed _
   }
 
-  options = cli.read<Options>(program, prints_help: false) catch e { return explain(e) }
+  options = cli.read<Options>(program, prints_help: false) catch e { return report_command_line(e) }
 
   rate = rate_for(options) catch e { return cli.report(e) }
   setup = setup_for(options, rate) catch e { return cli.report(e) }
-  var input = io.reader_or_stdin(options.trace?.path()) catch e {
-    return io.report(2, "halfdecode: {e}")
-  }
+  var input = io.reader_or_stdin(options.trace?.path()) catch e { return report_failed_open(e) }
 
   source = Source.new(input, options.trace?.path())
   until = options.until?.time
@@ -548,7 +504,7 @@ fn main() -> u8 {
     :csv => decode_csv(edit input, source, setup, until)
   } catch e {
     return match e {
-      BadLine(bad) => io.report(2, "halfdecode: line {bad.number}: {bad.problem}")
+      BadLine(bad) => report_bad_line(bad)
       Unreadable(unreadable) => report_failed_read(unreadable, input.name)
       io.Error(cause) => report_failed_write(cause)
     }

@@ -66,7 +66,13 @@ pub fn add_line(edit out: Text, frame: Frame, timebase: Timebase) -> LineStatus 
       }
     }
     :broken(reason) => {
-      add_columns(edit out, "-", "-     ", "-", "broken: {explain(reason, frame.edge_count)}")
+      add_columns(
+        edit out,
+        "-",
+        "-     ",
+        "-",
+        "broken: {describe_broken(reason, frame.edge_count)}",
+      )
       :fault
     }
   }
@@ -83,7 +89,7 @@ fn word_in_hex(bits: u16) -> Text {
   "0x{codec.hex(bits.be_bytes())}"
 }
 
-fn explain(reason: Broken, edge_count: Size) -> Text {
+fn describe_broken(reason: Broken, edge_count: Size) -> Text {
   claim "broken: " + result == fault_column(:broken(reason), edge_count)
 
   match reason {
