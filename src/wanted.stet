@@ -26,6 +26,12 @@ pub spec fn has_stop(trace: [u8], setup: Setup, limit: Size?) -> Bool {
   limit is some(size) and trace.size > size and is_settled(trace, setup, size)
 }
 
+// Whether a trace has yet to reach the stop, so that all of its bursts are wanted.
+pub spec fn is_before_stop(trace: [u8], setup: Setup, limit: Size?) -> Bool {
+  not has_stop(trace, setup, limit)
+    and wanted_bursts(trace, setup, limit) == bursts_in(trace, setup)
+}
+
 spec fn is_settled(trace: [u8], setup: Setup, limit: Int) -> Bool {
   trace.size >= latest_stop(setup, limit) or not is_under_way(trace, setup, limit)
 }
