@@ -23,10 +23,10 @@ pub fn verdict_for(tally: Tally, data_levels: Levels, setup: Setup, limit: Size?
 
 // Whether the data changed before the limit, or by the last edge of the last frame that has a line.
 // The levels may be of more than that, since the trace is read in pieces.
-fn has_data_changed(data_levels: Levels, last: Frame?, limit: Size?) -> Bool {
+fn has_data_changed(data_levels: Levels, last: Frame?, maybe_limit: Size?) -> Bool {
   change = data_levels.first_change() else return false
-  size = limit else return true
-  change < size or (last is some(frame) and change <= frame.end)
+  limit = maybe_limit else return true
+  change < limit or (last is some(frame) and change <= frame.end)
 }
 
 // Whether some frame is ok, and so is every other, apart from a first one that's cut by the start.

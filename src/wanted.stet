@@ -1,19 +1,20 @@
 // What `--until` asks for, in terms of a trace's bursts. Only claims use this, and it calls none of
-// the code that they check. A limit is the number of samples before the option's time.
+// the code that they check. The limit is the number of samples before the option's time, and
+// without the option there's none.
 import ./scanner { Setup }
 import ./waveform { ClockEdge, bursts_in, data_changes_in }
 
 // The bursts that get lines. Those that begin before the limit are followed for 48 gaps past it.
-pub spec fn wanted_bursts(trace: [u8], setup: Setup, limit: Size?) -> [[ClockEdge]] {
-  size = limit else return bursts_in(trace, setup)
-  bursts_before(first_samples(trace, latest_stop(setup, size)), setup, size)
+pub spec fn wanted_bursts(trace: [u8], setup: Setup, maybe_limit: Size?) -> [[ClockEdge]] {
+  limit = maybe_limit else return bursts_in(trace, setup)
+  bursts_before(first_samples(trace, latest_stop(setup, limit)), setup, limit)
 }
 
 // The samples that the check for a dead data line goes by: those before the limit, and on to the
 // last edge that a line counts.
-pub spec fn wanted_samples(trace: [u8], setup: Setup, limit: Size?) -> [u8] {
-  size = limit else return trace
-  first_samples(trace, max(size, end_of(wanted_bursts(trace, setup, limit))))
+pub spec fn wanted_samples(trace: [u8], setup: Setup, maybe_limit: Size?) -> [u8] {
+  limit = maybe_limit else return trace
+  first_samples(trace, max(limit, end_of(wanted_bursts(trace, setup, maybe_limit))))
 }
 
 // How many samples there are, up to and including the last edge's.
@@ -22,8 +23,8 @@ spec fn end_of(bursts: [[ClockEdge]]) -> Int {
 }
 
 // Whether a trace has reached the limit, and has no wanted burst that's still to be followed.
-pub spec fn has_stop(trace: [u8], setup: Setup, limit: Size?) -> Bool {
-  limit is some(size) and trace.size > size and is_settled(trace, setup, size)
+pub spec fn has_stop(trace: [u8], setup: Setup, maybe_limit: Size?) -> Bool {
+  maybe_limit is some(limit) and trace.size > limit and is_settled(trace, setup, limit)
 }
 
 // Whether a trace has yet to reach the stop, so that all of its bursts are wanted.
@@ -57,11 +58,11 @@ spec fn begins_before(burst: [ClockEdge], limit: Int) -> Bool {
 }
 
 // Whether a trace has nothing in it that the limit leaves out.
-pub spec fn is_all_wanted(trace: [u8], setup: Setup, limit: Size?) -> Bool {
-  size = limit else return true
+pub spec fn is_all_wanted(trace: [u8], setup: Setup, maybe_limit: Size?) -> Bool {
+  limit = maybe_limit else return true
   setup.gap >= 1
-    and trace.size <= latest_stop(setup, size)
-    and every burst in bursts_in(trace, setup) { begins_before(burst, size) }
+    and trace.size <= latest_stop(setup, limit)
+    and every burst in bursts_in(trace, setup) { begins_before(burst, limit) }
 }
 
 // How long such a trace can get, and still be one whatever its new samples are.
@@ -95,13 +96,13 @@ pub proof fn safe_samples_are_wanted(trace: [u8], longer: [u8], setup: Setup, li
   }
 }
 
-pub proof fn nothing_is_left_out(trace: [u8], setup: Setup, limit: Size?) {
-  require is_all_wanted(trace, setup, limit)
+pub proof fn nothing_is_left_out(trace: [u8], setup: Setup, maybe_limit: Size?) {
+  require is_all_wanted(trace, setup, maybe_limit)
 
-  claim wanted_bursts(trace, setup, limit) == bursts_in(trace, setup)
-  claim if limit is some(size) {
-    has_stop(trace, setup, limit)
-      == (trace.size > size and trace.size >= safe_size(trace, setup, size))
+  claim wanted_bursts(trace, setup, maybe_limit) == bursts_in(trace, setup)
+  claim if maybe_limit is some(limit) {
+    has_stop(trace, setup, maybe_limit)
+      == (trace.size > limit and trace.size >= safe_size(trace, setup, limit))
   }
 }
 
@@ -163,16 +164,16 @@ pub proof fn the_rest_is_unwanted(scanned: [u8], trace: [u8], setup: Setup, limi
 }
 
 // Nothing after the stop can change the answer, so it doesn't matter how much of that was read.
-pub proof fn the_stop_is_final(trace: [u8], longer: [u8], setup: Setup, limit: Size?) {
-  require has_stop(trace, setup, limit) and trace.is_prefix_of(longer)
+pub proof fn the_stop_is_final(trace: [u8], longer: [u8], setup: Setup, maybe_limit: Size?) {
+  require has_stop(trace, setup, maybe_limit) and trace.is_prefix_of(longer)
 
-  claim has_stop(longer, setup, limit)
-  claim wanted_bursts(longer, setup, limit) == wanted_bursts(trace, setup, limit)
-  claim wanted_samples(longer, setup, limit) == wanted_samples(trace, setup, limit)
+  claim has_stop(longer, setup, maybe_limit)
+  claim wanted_bursts(longer, setup, maybe_limit) == wanted_bursts(trace, setup, maybe_limit)
+  claim wanted_samples(longer, setup, maybe_limit) == wanted_samples(trace, setup, maybe_limit)
 
-  if limit is some(size) {
-    settled_bursts_stay(trace, longer, setup, size)
-    wanted_edges_are_samples(trace, setup, size)
+  if maybe_limit is some(limit) {
+    settled_bursts_stay(trace, longer, setup, limit)
+    wanted_edges_are_samples(trace, setup, limit)
   }
 }
 
