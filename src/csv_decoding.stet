@@ -15,7 +15,7 @@ import ./playback { Player }
 import ./report { Tally, frames_give_the_listing, is_tally_of, lines_of }
 import ./scanner { Setup }
 import ./shrinking { Source, Unreadable }
-import ./timing { Timestamp, samples_before }
+import ./timing { Timestamp }
 import ./verdict { Verdict }
 import ./wanted { has_stop, is_before_stop, the_stop_is_final, wanted_bursts, wanted_samples }
 import ./waveform { ended_bursts_in }
@@ -117,7 +117,7 @@ pub fn decode_csv(
     }
 
     invariant player.scanner.setup == setup and player.played == table_of(parser.used, setup).rows
-    invariant player.until == until and not player.has_stopped
+    invariant player.until == until and not player.has_stopped()
     invariant io.printed() == lines_of(player.scanner.returned, timebase_of(player.played))
     invariant is_tally_of(tally, player.scanner.returned)
 
@@ -146,7 +146,7 @@ pub fn decode_csv(
     prove io.printed() == lines_of(player.scanner.returned, timebase_of(player.played))
 
     // The parser may have read past the stop, and a bad line there doesn't count.
-    if player.has_stopped { break }
+    if player.has_stopped() { break }
     if parser.bad_line is some(bad_line) {
       proof lines_are_the_listing(player)
       prove every file: List<u8> {
@@ -167,21 +167,19 @@ pub fn decode_csv(
     if io.holds(input.name, file) { is_enough_of(parser.used, file, setup, until) }
   } by {
     if parser.used.is_prefix_of(file)
-        and player.has_stopped
+        and player.has_stopped()
         and (is_whole_lines(parser.used) or is_beyond_repair(parser.used, setup)) {
       later_lines_are_unwanted(parser.used, file, setup, until)
     }
   }
 
-  limit = samples_before(until, player.timebase())
-  prove limit == limit_of(player.played, until)
   spec trace = trace_of(player.played)
   finish(
     edit tally,
     player.scanner,
     player.data_levels,
     player.timebase(),
-    limit,
+    player.limit,
     proof_only(trace),
   )
 }

@@ -37,7 +37,7 @@ proof fn later_lines_are_unwanted(text: [u8], file: [u8], setup: Setup, until: T
 }
 
 proof fn lines_are_the_listing(player: Player) {
-  require not player.has_stopped
+  require not player.has_stopped()
   claim are_before_stop(player.played, player.scanner.setup, player.until)
 
   spec scanner = player.scanner

@@ -4,26 +4,27 @@ import ./csv_row { Row }
 import ./frame { Frame }
 import ./levels { Levels, are_levels_of, holding_adds_no_level }
 import ./scanner { Scanner, Setup }
-import ./stopping { follows, is_finished, needed_size }
-import ./timing { Timebase, Timestamp }
+import ./stopping { follows, is_finished, is_needed }
+import ./timing { Timebase, Timestamp, samples_before }
 import ./wanted {
-  a_short_trace_is_all_wanted, has_stop, nothing_is_left_out, safe_samples_are_wanted, safe_size,
-  the_rest_is_unwanted, the_stop_is_final,
+  has_stop, nothing_is_left_out, safe_samples_are_wanted, safe_size, the_rest_is_unwanted,
+  the_stop_is_final,
 }
 import ./waveform { ended_bursts_in, holding_adds_no_edge, records_all }
 
 pub type Player {
   pub readonly scanner: Scanner,
-  pub readonly until: Timestamp?,
   pub readonly data_levels: Levels = Levels {},
-  pub readonly has_stopped: Bool = false,                      // Whether later rows can't matter.
-  start: Timestamp? = none,                                    // The first row's time.
+  pub readonly until: Timestamp?,
+  pub readonly limit: Size?,  // How many samples are before `until`. The first row settles that.
+  start: Timestamp = 0,  // The first row's time.
+  trace_size: Size = 0,  // How many samples the rows stand for, whether scanned or not.
   pub readonly played: ProofOnly<List<Row>> = proof_only([]),  // The rows so far.
 }
   claim @scanner.setup.gap >= 1
-  claim is_in_order(@played) and @start == @played.first()?.time
-  claim follows(@scanner.seen, trace_of(@played), @scanner.setup, limit_of(@played, @until))
-  claim @has_stopped == has_stop(trace_of(@played), @scanner.setup, limit_of(@played, @until))
+  claim is_in_order(@played) and @start == (@played.first()?.time else 0)
+  claim @limit == limit_of(@played, @until) and @trace_size == trace_of(@played).size
+  claim follows(@scanner.seen, trace_of(@played), @scanner.setup, @limit)
   claim records_all(@scanner.returned, ended_bursts_in(@scanner.seen, @scanner.setup))
   claim are_levels_of(@data_levels, trace_of(@played), @scanner.setup.data)
 
@@ -34,7 +35,7 @@ pub fn Player.new(setup: Setup, until: Timestamp? = none) -> Player {
     and result.scanner.returned.is_empty()
     and result.played.is_empty()
 
-  Player { scanner: Scanner.new(setup), until }
+  Player { scanner: Scanner.new(setup), until, limit: samples_before(until, :nanoseconds_from(0)) }
 }
 
 // Scans as far as the last of these rows or the stop, and returns the frames that a rest has now
@@ -44,91 +45,65 @@ pub fn Player.play(edit self, rows: [Row]) -> List<Frame> {
   claim @scanner.setup == old @scanner.setup and @played == old @played + rows
   claim @scanner.returned == old @scanner.returned + result and @until == old @until
 
-  until = @until else return @play_early_rows(rows)
-  count = rows.partition_point(row => row.time < until)
-  var frames = @play_early_rows(rows[..count])
-  for row in rows[count..] { frames.append(@play_late_row(row, until)) }
-
-  frames
-}
-
-fn Player.play_early_rows(edit self, rows: [Row]) -> List<Frame> {
-  proved require if @until is some(until) {
-    every row in rows { row.time < until }
+  var frames = List<Frame>()
+  for row in rows {
+    // Most rows end no frame, so this is quicker than `append`.
+    for frame in @play_row(row) { frames.push(frame) }
   }
 
-  proved require is_in_order(@played + rows)
-  claim @scanner.setup == old @scanner.setup and @played == old @played + rows
-  claim @scanner.returned == old @scanner.returned + result and @until == old @until
-
-  var frames = List<Frame>()
-  for row in rows { frames.append(@play_row(row)) }
-
   frames
 }
 
+// Repeats the previous row's sample until this row's time, and then adds this one's.
 fn Player.play_row(edit self, row: Row) -> List<Frame> {
-  proved require if @until is some(until) { row.time < until }
   proved require is_in_order(@played + [row])
   claim @scanner.setup == old @scanner.setup and @played == old @played + [row]
   claim @scanner.returned == old @scanner.returned + result and @until == old @until
 
+  spec earlier = trace_of(@played)
   proof if @played.size > 0 { levels_hold(@played) }
-  proof if limit_of(@played + [row], @until) is some(limit) {
-    a_short_trace_is_all_wanted(trace_of(@played + [row]), @scanner.setup, limit)
+  if @trace_size == 0 {
+    @start = row.time
+    @limit = samples_before(@until, :nanoseconds_from(row.time))
   }
 
-  proof if @start is some(start) {
-    holding_adds_no_level(
-      @data_levels,
-      @scanner.seen,
-      row.time - start - @scanner.seen.size,
-      @scanner.setup.data,
-    )
-  }
-
-  if @start is some(start) { @scanner.hold_until(row.time - start) } else { @start = row.time }
-  @data_levels.add([row.sample], @scanner.position, @scanner.setup.data)
-  prove are_levels_of(@data_levels, @scanner.seen + [row.sample], @scanner.setup.data)
+  at = row.time - @start
+  @trace_size = at + 1
   @played = proof_only(@played + [row])
+  spec trace = trace_of(@played)
+  prove @limit == limit_of(@played, @until)
+
+  proof if at > 0 {
+    holding_adds_no_level(@data_levels, earlier, at - earlier.size, @scanner.setup.data)
+  }
+
+  @data_levels.add([row.sample], at, @scanner.setup.data)
+  prove are_levels_of(@data_levels, trace, @scanner.setup.data)
+
+  proof if @limit is some(limit) {
+    one_more_row(@scanner.seen, earlier, at, row.sample, trace, @scanner.setup, limit)
+  }
+
+  if not is_needed(@scanner, @limit, at) { return [] }
+  if at > 0 { @scanner.hold_until(at) }
   @scanner.scan([row.sample])
 }
 
-// A row at or after `until` matters only to a frame that's still under way.
-fn Player.play_late_row(edit self, row: Row, until: Timestamp) -> List<Frame> {
-  proved require is_in_order(@played + [row]) and @until == until and row.time >= until
-  claim @scanner.setup == old @scanner.setup and @played == old @played + [row]
-  claim @scanner.returned == old @scanner.returned + result and @until == old @until
+// Whether the rows have reached the stop for `--until`, so that later ones can't matter.
+pub fn Player.has_stopped(self) -> Bool {
+  claim result == has_stop(trace_of(@played), @scanner.setup, limit_of(@played, @until))
 
-  proof if @played.size > 0 { levels_hold(@played) }
-  spec earlier = trace_of(@played)
-  @played = proof_only(@played + [row])
-  start = @start else row.time
-  @start = start
-  limit = max(until - start, 0)
-  at = row.time - start
-  @data_levels.add([row.sample], at, @scanner.setup.data)
-  proof one_more_row(
-    @scanner.seen,
-    earlier,
-    at,
-    row.sample,
-    trace_of(@played),
-    @scanner.setup,
-    limit,
-  )
-  var frames = List<Frame>()
-  if at < needed_size(@scanner, limit) {
-    @scanner.hold_until(at)
-    frames = @scanner.scan([row.sample])
-  }
-
-  prove follows(@scanner.seen, trace_of(@played), @scanner.setup, limit)
-  @has_stopped = is_finished(@scanner, limit, at + 1)
-  frames
+  is_finished(@scanner, @limit, @trace_size)
 }
 
-// What a row that's at or after the limit does to a trace, of which `scanned` has been scanned.
+// Before the first row there are no frames, so any start will do.
+pub fn Player.timebase(self) -> Timebase {
+  claim result == timebase_of(@played)
+
+  :nanoseconds_from(@start)
+}
+
+// What a row does to a trace, of which `scanned` has been scanned.
 proof fn one_more_row(
   scanned: [u8],
   earlier: [u8],
@@ -138,7 +113,7 @@ proof fn one_more_row(
   setup: Setup,
   limit: Size,
 ) {
-  require follows(scanned, earlier, setup, limit) and at >= limit and at >= earlier.size
+  require follows(scanned, earlier, setup, limit) and at >= earlier.size
   require if earlier.is_empty() {
     at == 0 and trace == [sample]
   } else {
@@ -164,11 +139,4 @@ proof fn one_more_row(
 
     the_rest_is_unwanted(held, trace, setup, limit)
   }
-}
-
-// Before the first row there are no frames, so any start will do.
-pub fn Player.timebase(self) -> Timebase {
-  claim result == timebase_of(@played)
-
-  :nanoseconds_from(@start else 0)
 }

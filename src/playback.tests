@@ -42,17 +42,17 @@ test "rows at or after --until's time only finish the frame that's under way" {
   var player = Player.new(Setup { clock: 0, data: 1, gap: 100 }, until: -10)
   expect player.play([Row { time: -50, sample: 0 }, Row { time: -11, sample: 1 }]) == []
   expect player.play([Row { time: 88, sample: 2 }, Row { time: 186, sample: 2 }]) == []
-  expect not player.has_stopped and player.data_levels.first_change() == 138
+  expect not player.has_stopped() and player.data_levels.first_change() == 138
 
   expect player.play([Row { time: 188, sample: 3 }, Row { time: 189, sample: 0 }]) == []
-  expect player.has_stopped
+  expect player.has_stopped()
   expect player.scanner.last_frame()
     == Frame { start: 39, end: 138, first_edge: :rising, edge_count: 2, levels: 0b01 }
 }
 
 test "a first row that's at or after --until's time is the stop" {
   var player = Player.new(Setup { clock: 0, data: 1, gap: 100 }, until: each(5, -5))
-  expect player.play([Row { time: 5, sample: 0 }]) == [] and player.has_stopped
+  expect player.play([Row { time: 5, sample: 0 }]) == [] and player.has_stopped()
   expect player.play([Row { time: 6, sample: 1 }]) == [] and player.scanner.last_frame() is none
 }
 
@@ -67,7 +67,7 @@ test "with --until, each row gives the frames and the stop of the raw trace" (
   for (sample, length) in steps {
     played.append(player.play([Row { time: at - 100, sample }]))
     scanned.append(stopping.scan_needed(edit scanner, held + [sample], Size(limit)))
-    expect player.has_stopped == is_finished(scanner, Size(limit), at + 1)
+    expect player.has_stopped() == is_finished(scanner, Size(limit), at + 1)
     expect with_last(played, player.scanner) == with_last(scanned, scanner)
 
     held = List.filled(length - 1, sample)

@@ -25,7 +25,7 @@ pub spec fn follows(scanned: [u8], trace: [u8], setup: Setup, maybe_limit: Size?
 }
 
 // Returns how long the scanned trace has to be, unless another edge comes before then.
-pub fn needed_size(scanner: Scanner, limit: Size) -> i128 {
+fn needed_size(scanner: Scanner, limit: Size) -> i128 {
   claim result >= limit
   claim max(result, scanner.seen.size)
     == max(safe_size(scanner.seen, scanner.setup, limit), scanner.seen.size)
@@ -36,6 +36,21 @@ pub fn needed_size(scanner: Scanner, limit: Size) -> i128 {
   // A frame that outlasts this has too many edges, and its clock may never rest.
   latest_stop = limit + edges_per_frame * gap
   max(i128(limit), min(frame.end + gap, latest_stop))
+}
+
+// Whether a sample has to be scanned, if the clock holds still until then.
+pub fn is_needed(scanner: Scanner, maybe_limit: Size?, at: Size) -> Bool {
+  claim if at >= scanner.seen.size {
+    result
+      == if maybe_limit is some(limit) {
+        at < safe_size(scanner.seen, scanner.setup, limit)
+      } else {
+        true
+      }
+  }
+
+  limit = maybe_limit else return true
+  at < limit or at < needed_size(scanner, limit)
 }
 
 // Whether the stop has come, once this many samples have been read and the needed ones scanned.
