@@ -95,13 +95,13 @@ pub fn decode_csv(
     }
   }
 
-  // It doesn't take a cut for the end.
+  // It doesn't take a file that was shortened for one that has ended.
   claim if succeeds {
     after io.Reader.fill(_, wanted) returned size { size >= wanted or Source.check_end returned _ }
   }
 
-  // Apart from a bad line, it gives up only when a read or a write does or the file was cut, and it
-  // hides no failed write.
+  // Apart from a bad line, it gives up only when a read or a write does or the file was shortened,
+  // and it hides no failed write.
   claim if fails Unreadable(_) { io.Reader.fill failed _ or Source.check_end failed _ }
   claim if fails io.Error(_) { io.write_stdout failed _ }
   claim if io.write_stdout failed _ { fails io.Error(_) }

@@ -50,7 +50,7 @@ pub fn report_bad_line(bad: BadLine) -> u8 {
 
 pub fn report_failed_read(unreadable: Unreadable, name: Str) -> u8 {
   match unreadable {
-    :cut => io.report(2, "halfdecode: {quoted_line(name)}: it got shorter while it was read")
+    :shortened => io.report(2, "halfdecode: {quoted_line(name)}: it got shorter while it was read")
     :failed(cause) => io.report(2, "halfdecode: {cause}")
   }
 }

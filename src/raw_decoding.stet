@@ -59,12 +59,12 @@ pub fn decode_raw(
     }
   }
 
-  // It doesn't take a cut for the end.
+  // It doesn't take a file that was shortened for one that has ended.
   claim if succeeds {
     after io.Reader.fill(_, wanted) returned size { size >= wanted or Source.check_end returned _ }
   }
 
-  // It gives up only when a read or a write does, or the file was cut.
+  // It gives up only when a read or a write does, or the file was shortened.
   claim if fails Unreadable(_) { io.Reader.fill failed _ or Source.check_end failed _ }
   claim if fails io.Error(_) { io.write_stdout failed _ }
 

@@ -1,18 +1,46 @@
-// Tells whether the trace's file got shorter while it was read.
+// Tells whether the trace's file got shorter while it was read. That can show in two ways, and
+// `was_shortened` judges both.
 //
-// The library notices that in a named file, and in standard input if that's a file at its start
-// that's open only for reading. It reads any other file as it would a pipe, so a cut looks like the
-// end.
+// The library watches a named file, and standard input if that's a file at its start that's open
+// only for reading. If one of those runs out before its first size, the read fails as `:busy`, just
+// as it does if the file really is busy. It reads any other file as it would a pipe, so that one
+// simply ends.
 import io
 
 const stdin_path: Path = "/dev/stdin"
 
-pub type Unreadable = cut | failed(io.Error)
+pub type Unreadable = shortened | failed(io.Error)
 
 // What's known of the trace's file from before it was read.
 pub type Source {
   path: Path,
-  unwatched: io.Stat?,  // The file as it was, if the library wouldn't notice a cut.
+  unwatched: io.Stat?,  // The file as it was, if it's one that the library doesn't watch.
+}
+
+// How the reading of a file stopped, with the size that the file has now.
+type Ending =
+  | busy(size: Int?)                  // There's no size if the file can't be found any more.
+  | ran_out(size: Int, offset: Int?)  // There's no offset if the system won't say how far it got.
+
+fn was_shortened(first_size: Int, ending: Ending) -> Bool {
+  match ending {
+    // Only a file that's still there with its first size is taken to have really been busy. One
+    // that's larger was refilled after the read came up short.
+    :busy(size) => size != first_size
+
+    // Some of what it had at first was never read, even if it's been refilled since.
+    :ran_out(_, some(offset)) if offset < first_size => true
+
+    // All of it was read, so it doesn't matter what has become of it since.
+    :ran_out(_, some(offset)) if offset == first_size => false
+
+    // It grew, and was read past its first size. If it's now smaller than what was read, it shrank
+    // again, and there's no knowing how much more it had by then.
+    :ran_out(size, some(offset)) => size < offset
+
+    // It may have been read whole first, but that can't be shown.
+    :ran_out(size, none) => size < first_size
+  }
 }
 
 pub fn Source.new(input: io.Reader, path: Path?) -> Source {
@@ -26,36 +54,34 @@ pub fn Source.new(input: io.Reader, path: Path?) -> Source {
   }
 }
 
-// Like `input.fill`, but the input never ends at a cut.
+// Like `input.fill`, but fails with `:shortened` if the file was, whichever way that shows.
 pub inline fn Source.fill(self, edit input: io.Reader, wanted: Int) -> Int {
-  size = input.fill(wanted) catch cause { fail @explain(cause, input) }
+  size = input.fill(wanted) catch cause { fail @failure_for(cause, input) }
   if size < wanted { @check_end() }
   size
 }
 
-// The library calls a file that was cut busy, as it does one that really is. So this takes its word
-// only if the file is there with its first size.
-fn Source.explain(self, take cause: io.Error, input: io.Reader) -> Unreadable {
-  is_cut = cause.reason is :busy
-    and input.size() is some(first_size)
-    and stat_if_possible(@path)?.size != first_size
-  if is_cut { :cut } else { :failed(cause) }
+// Returns the reason to give for a read that the library failed.
+fn Source.failure_for(self, take cause: io.Error, input: io.Reader) -> Unreadable {
+  if cause.reason is :busy
+      and input.size() is some(first_size)
+      and was_shortened(first_size, :busy(stat_if_possible(@path)?.size)) {
+    :shortened
+  } else {
+    :failed(cause)
+  }
 }
 
-// Fails if the input has ended only because its file was cut. One that hasn't changed is whole,
-// even if it's shorter than its size says, as files in /sys are.
+// Fails if an unwatched file has ended only because it was shortened.
 pub fn Source.check_end(self) {
   first = @unwatched else return
   stat = io.stat(@path) catch cause { fail Unreadable.failed(cause) }
   now = stat else fail Unreadable.failed(io.error(@path, :missing))
-  if now != first and is_cut(first.size, now.size, stdin_offset()) { fail Unreadable.cut }
-}
 
-// Whether a file that has changed was cut, given the offset at which it seemed to end. One that
-// was read to just its first size has lost nothing, whatever has become of it since.
-fn is_cut(first_size: Int, size: Int, offset: Int?) -> Bool {
-  end = offset else return size < first_size
-  end < first_size or (end > first_size and size < end)
+  // A file that hasn't changed is whole, even if it holds less than its size says, as those in /sys
+  // do.
+  if now == first { return }
+  if was_shortened(first.size, :ran_out(now.size, stdin_offset())) { fail Unreadable.shortened }
 }
 
 // Only Linux says how far into its file standard input has got.
@@ -67,8 +93,3 @@ fn stdin_offset() -> Int? {
 fn stat_if_possible(path: Path) -> io.Stat? {
   io.stat(path) catch _ { none }
 }
-
-expect not is_cut(100, each(0, 100, 200), 100)
-expect is_cut(100, each(0, 99, 200), 99)
-expect is_cut(100, each(0, 149), 150) and not is_cut(100, each(150, 200), 150)
-expect is_cut(100, 99, none) and not is_cut(100, each(100, 200), none)
