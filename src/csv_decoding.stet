@@ -4,8 +4,8 @@ part csv_decoding_proof
 import io
 import system
 import ./csv_format {
-  a_bad_line_is_final, earlier_samples_stay, is_beyond_repair, is_whole_lines, limit_of, table_of,
-  timebase_of, trace_of,
+  a_bad_line_is_final, earlier_samples_stay, is_beyond_repair, is_whole_lines, limit_of,
+  longest_unfinished_line, table_of, timebase_of, trace_of,
 }
 import ./csv_parser { BadLine, Parser }
 import ./csv_row { Row }
@@ -73,7 +73,7 @@ pub fn decode_csv(
   claim before io.Reader.fill(reader, wanted) {
     wanted == reader.buffered().size + 1
       and not reader.buffered().has('\n')
-      and reader.buffered().size <= 4100
+      and reader.buffered().size <= longest_unfinished_line
       and every file: List<u8> {
         if io.holds(reader.name, file) {
           reader.position() <= file.size
@@ -109,7 +109,7 @@ pub fn decode_csv(
   var parser = Parser.new(setup), player = Player.new(setup, until), tally = Tally {}
   loop {
     invariant input.name == old input.name and input.end == system.no_limit
-    invariant not input.buffered().has('\n') and input.buffered().size <= 4100
+    invariant not input.buffered().has('\n') and input.buffered().size <= longest_unfinished_line
     invariant parser.setup == setup and parser.bad_line is none
     invariant is_whole_lines(parser.used) and input.position() == parser.used.size
     invariant every file: List<u8> {

@@ -4,6 +4,12 @@ import ./csv_row { Row }
 import ./scanner { Channel, Setup }
 import ./timing { Timebase, Timestamp, time_of }
 
+// The most that a line can have, without its ending or a byte order mark.
+const longest_body = 4096
+
+// The most of a good line that can come before its LF: a byte order mark, its body and a CR.
+pub const longest_unfinished_line = 3 + longest_body + 1
+
 // What a file's lines come to, as far as the first bad one.
 pub spec data Table {
   rows: [Row],
@@ -40,7 +46,7 @@ pub spec fn last_line_start(file: [u8]) -> Int {
 pub spec fn with_line(earlier: Table, bytes: [u8], setup: Setup) -> Table {
   counted = Table { ..earlier, line_count: earlier.line_count + 1 }
   body = body_of(bytes, earlier.line_count == 0)
-  if body.size > 4096 { return Table { ..counted, is_bad: true } }
+  if body.size > longest_body { return Table { ..counted, is_bad: true } }
 
   line = body.trim_chars(" ")
   if line.is_empty() or line[0] == '#' or line[0] == ';' { return counted }
@@ -156,10 +162,10 @@ pub proof fn one_more_line(text: [u8], line: [u8], setup: Setup) {
 }
 
 // Whether a file's first text has a bad line whatever follows it, since that line has ended, or is
-// too long even for one with a byte order mark and a CR.
+// already too long.
 pub spec fn is_beyond_repair(text: [u8], setup: Setup) -> Bool {
   table_of(text, setup).is_bad
-    and (is_whole_lines(text) or text.size - last_line_start(text) > 4100)
+    and (is_whole_lines(text) or text.size - last_line_start(text) > longest_unfinished_line)
 }
 
 // Nothing after a bad line counts.

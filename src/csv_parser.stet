@@ -1,6 +1,7 @@
-// Cuts a CSV export into lines, and gives their rows, as far as the first bad line.
+// Splits a CSV export into lines, and gives their rows, as far as the first bad line.
 import ./csv_format {
-  Table, body_of, is_beyond_repair, is_one_line, is_whole_lines, one_more_line, table_of, with_line,
+  Table, body_of, is_beyond_repair, is_one_line, is_whole_lines, longest_unfinished_line,
+  one_more_line, table_of, with_line,
 }
 import ./csv_row { Problem, Row, count_fields, max_line_bytes, parse_row }
 import ./scanner { Setup }
@@ -8,8 +9,9 @@ import ./timing { Timestamp }
 
 const byte_order_mark: [u8; 3] = [0xef, 0xbb, 0xbf]
 
-// The most of a good line that can come before its LF, with a byte order mark and a CR.
-const max_unfinished_bytes = 3 + max_line_bytes + 1
+// The most of a good line that can come before its LF, with a byte order mark and a CR. The
+// claims have their own figure, `longest_unfinished_line`, so that they check this one.
+const max_unfinished_bytes = byte_order_mark.size + max_line_bytes + 1
 
 pub data BadLine { number: Int, problem: Problem }
 
@@ -69,7 +71,7 @@ pub fn Parser.parse(edit self, text: [u8], is_end: Bool) -> Parsed {
       not is_end
         and is_whole_lines(@used)
         and not text[result.size..].has('\n')
-        and text.size - result.size <= 4100
+        and text.size - result.size <= longest_unfinished_line
     }
 
   var rows = List<Row>(), at: Size = 0

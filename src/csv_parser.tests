@@ -5,17 +5,17 @@ const mark = "\u{feff}"
 data Outcome { seconds: List<Int> = [], bad_line: BadLine? = none }
 
 // Parses a file that arrives in two pieces.
-fn parse_cut(file: [u8], cut: Size) -> Outcome {
+fn parse_in_two(file: [u8], split: Size) -> Outcome {
   var parser = Parser.new(usual)
-  first = parser.parse(file[..cut], false)
+  first = parser.parse(file[..split], false)
   rows = first.rows + parser.parse(file[first.size..], true).rows
   Outcome { seconds: rows.map(row => row.time / 1_000_000_000), bad_line: parser.bad_line }
 }
 
 // Parses a file, and checks that it makes no difference where a read ends.
 fn outcome_of(file: [u8]) -> Outcome {
-  outcome = parse_cut(file, 0)
-  for cut in 1..=file.size { expect parse_cut(file, cut) == outcome }
+  outcome = parse_in_two(file, 0)
+  for split in 1..=file.size { expect parse_in_two(file, split) == outcome }
   outcome
 }
 

@@ -27,7 +27,7 @@ pub fn decode_raw(
   claim never uses files except [files.read]
   claim never uses programs
 
-  // The output is the listing of the wanted bursts, however the reads cut the trace up. With no
+  // The output is the listing of the wanted bursts, however the reads split the trace up. With no
   // limit, that's all of them.
   claim every trace: List<u8> {
     if succeeds and io.holds(old input.name, trace) {

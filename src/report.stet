@@ -66,13 +66,7 @@ pub fn add_line(edit out: Text, frame: Frame, timebase: Timebase) -> LineStatus 
       }
     }
     :broken(reason) => {
-      add_columns(
-        edit out,
-        "-",
-        "-     ",
-        "-",
-        "broken: {describe_broken(reason, frame.edge_count)}",
-      )
+      add_columns(edit out, "-", "-     ", "-", "broken: {reason_text(reason, frame.edge_count)}")
       :fault
     }
   }
@@ -89,7 +83,7 @@ fn word_in_hex(bits: u16) -> Text {
   "0x{codec.hex(bits.be_bytes())}"
 }
 
-fn describe_broken(reason: Broken, edge_count: Size) -> Text {
+fn reason_text(reason: Broken, edge_count: Size) -> Text {
   claim "broken: " + result == fault_column(:broken(reason), edge_count)
 
   match reason {

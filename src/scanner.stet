@@ -32,7 +32,7 @@ pub type Scanner {
 }
   claim @position == @seen.size and @previous == @seen.last()
 
-  // However the trace was cut into pieces, each of its bursts has exactly one frame, in order.
+  // However the trace was split into pieces, each of its bursts has exactly one frame, in order.
   claim accounts_for(@seen, @setup, @returned, @current)
 
 pub fn Scanner.new(setup: Setup) -> Scanner {

@@ -35,7 +35,7 @@ test "only the two named channels matter" {
     == [Frame { start: 2, end: 4, first_edge: :rising, edge_count: 2, levels: 0b10 }]
 }
 
-test "where the trace is cut into pieces makes no difference" (samples: [u8], piece_sizes: [u8]) {
+test "where the trace is split into pieces makes no difference" (samples: [u8], piece_sizes: [u8]) {
   expect frames_in(samples, digits, piece_sizes) == frames_in(samples, digits)
 }
 
