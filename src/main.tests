@@ -2,6 +2,7 @@
 import random
 import system { FakeDisk, FakeEnv, FakeLog, FakeStdout }
 import server/scenarios { CommandResult, run_command, start_command }
+import ./scanner { Channel }
 import ./value_model { value_text }
 
 // Returns a trace of clock pulses that carry these bits, and then a rest of 100 samples. The clock
@@ -275,7 +276,7 @@ fn Burst.edge_count(self) -> Int {
 }
 
 // What a line should say after its time, given the data at a burst's rising and falling edges.
-// This follows the words of SPEC.md and NOTES.md, and calls nothing of the program's.
+// This follows the words of SPEC.md, README.md and NOTES.md, and calls nothing of the program's.
 fn model_line(rising: [u8], falling: [u8]) -> Text {
   edges = rising.size + falling.size
   if edges < 48 { return "- - - broken: too few edges ({edges}, not 48)" }
@@ -339,6 +340,8 @@ test "the output matches a model, on noisy traces" (bursts: [Burst], seed: u64) 
 // Standard input that arrives in these pieces, and then ends or fails.
 shared type Pipe { pieces: List<List<u8>>, is_broken: Bool = false }
 
+const broken_pipe_message = "halfdecode: \"standard input\": access is denied\n"
+
 Pipe is Stdin {
   fn read(edit self, max_bytes: Int) -> Stdin.read {
     @pieces.retain(piece => not piece.is_empty())
@@ -373,7 +376,8 @@ fn run_on(take pipe: Pipe, arguments: Str = "--rate 1000000") -> CommandResult {
     with Fs, Disk, FileInfo = FakeDisk.new() { exit_code = main() }
   }
 
-  CommandResult { exit_code, stdout: stdout.out.utf8_lossy(), stderr: log.lines.join("\n") }
+  stderr = log.lines.map(line => "{line}\n").join("")
+  CommandResult { exit_code, stdout: stdout.out.utf8_lossy(), stderr }
 }
 
 // The frames' last edges are samples 95, 299 and 495. The second begins like a whole frame.
@@ -430,17 +434,14 @@ test "after a failed read, just the frames that a rest had ended have lines" {
     expect run_on(Pipe { pieces: [three_frames[..cut]], is_broken: true }) == CommandResult {
       exit_code: 2,
       stdout: three_lines[..ended].join(""),
-      stderr: `halfdecode: "standard input": access is denied`,
+      stderr: broken_pipe_message,
     }
   }
 }
 
 test "a failed read isn't blamed on the data line, which might have changed later" {
-  expect run_on(Pipe { pieces: [pulses(0)], is_broken: true }) == CommandResult {
-    exit_code: 2,
-    stdout: zero_line("0.000001000"),
-    stderr: `halfdecode: "standard input": access is denied`,
-  }
+  expect run_on(Pipe { pieces: [pulses(0)], is_broken: true })
+    == CommandResult { exit_code: 2, stdout: zero_line("0.000001000"), stderr: broken_pipe_message }
 }
 
 test "whichever call the disk fails, the user gets the first lines and is told" with scenarios {
@@ -684,11 +685,7 @@ test "a CSV's lines are the same wherever a read ends" {
 test "after a failed read of a CSV, only its whole rows count" {
   for cut in 0..=live_csv.size {
     expect run_on(Pipe { pieces: [live_csv.bytes[..cut]], is_broken: true }, "--format csv")
-      == CommandResult {
-        exit_code: 2,
-        stdout: live_lines(cut),
-        stderr: `halfdecode: "standard input": access is denied`,
-      }
+      == CommandResult { exit_code: 2, stdout: live_lines(cut), stderr: broken_pipe_message }
   }
 }
 
@@ -720,11 +717,14 @@ test "a reader that goes away during a CSV ends the tool with 141" with scenario
 
 // A drawn capture, as CSV and as the raw trace that it stands for.
 data Capture {
-  options: Text,
+  clock: Channel,
+  data: Channel,
   rows: List<Text> = [],
   samples: List<u8> = [],
   row_ends: List<Size> = [],  // How many samples there are, up to and including each row's.
 }
+
+fn Capture.options(self) -> Text { "--gap 1us --clock {@clock} --data {@data}" }
 
 // The gap is 1,000 samples, and each rest is within two samples of that. Some rows change nothing,
 // the data is noise, and times have digits that are rounded away.
@@ -745,7 +745,7 @@ fn draw_capture(bursts: [Burst], start: Int, edit rng: random.Rng) -> Capture {
     }
   }
 
-  var capture = Capture { options: "--gap 1us --clock {clock_channel} --data {data_channel}" }
+  var capture = Capture { clock: clock_channel, data: data_channel }
   for (wait, is_edge) in steps {
     held = capture.samples.last() else u8(rng.below(256))
     sample = (u8(rng.below(256)) & ~clock_bit) | ((if is_edge { ~held } else { held }) & clock_bit)
@@ -779,9 +779,9 @@ test "a CSV gives what its raw trace does, with the times moved" (
 ) {
   var rng = random.new(seed)
   capture = draw_capture(bursts, start, edit rng)
-  raw = run_on(Pipe { pieces: [capture.samples] }, "--rate 1000000000 {capture.options}")
+  raw = run_on(Pipe { pieces: [capture.samples] }, "--rate 1000000000 {capture.options()}")
   pieces = capture.rows.join("").bytes.chunks(1 + rng.below(5000)).map(piece => copy piece)
-  expect run_on(Pipe { pieces }, "--format csv {capture.options}")
+  expect run_on(Pipe { pieces }, "--format csv {capture.options()}")
     == CommandResult { ..raw, stdout: moved_by(start, raw.stdout) }
 }
 
@@ -802,12 +802,12 @@ test "a bad line stops a CSV as a failed read stops its raw trace" (
   ]
 
   file = capture.rows[..good].join("") + bad_lines[rng.below(5)] + capture.rows[good..].join("")
-  outcome = run_on(Pipe { pieces: [file.bytes] }, "--format csv {capture.options}")
+  outcome = run_on(Pipe { pieces: [file.bytes] }, "--format csv {capture.options()}")
   cut_trace = Pipe { pieces: [capture.samples[..capture.row_ends[good - 1]]], is_broken: true }
-  raw = run_on(cut_trace, "--rate 1000000000 {capture.options}")
+  raw = run_on(cut_trace, "--rate 1000000000 {capture.options()}")
   expect outcome.exit_code == 2 and outcome.stdout == moved_by(start, raw.stdout)
   expect outcome.stderr.starts_with("halfdecode: line {good + 1}: ")
-    and not outcome.stderr.has('\n')
+    and outcome.stderr.count("\n") == 1
 }
 
 const two_frames_csv = csv_header + warm_rows + frame_rows(600_000, 1, 0x63e9)
@@ -1033,37 +1033,34 @@ test "a bad line after --until's time counts if a frame is still under way" {
   expect run_on(Pipe { pieces: [(warm_rows + "0.000346998,0,1\nx\n").bytes] }, arguments)
     == CommandResult {
       exit_code: 2,
-      stderr: "halfdecode: line 51: the first row has 3 fields, and this one has 1",
+      stderr: "halfdecode: line 51: the first row has 3 fields, and this one has 1\n",
     }
 
   expect run_on(Pipe { pieces: [(warm_rows + "0.000346999,0,1\nx\n").bytes] }, arguments)
     == CommandResult { stdout: warm_csv_line }
 }
 
-fn levels_of(samples: [u8], channel: Str) -> List<u8> {
-  bit = channel.to_int() else panic("a channel is a number")
-  samples.map(sample => (sample >> bit) & 1)
+fn levels_of(samples: [u8], channel: Channel) -> List<u8> {
+  samples.map(sample => (sample >> channel) & 1)
 }
 
 // What --until should give for a capture, from the tool's answer without it. This follows the words
-// of NOTES.md, by which no frame is followed for more than 48 gaps.
+// of README.md, by which no frame is followed for more than 48 gaps.
 fn model_until(capture: Capture, limit: Int) -> CommandResult {
   followed = capture.samples.first_items(limit + 48 * 1000)
-  usual = run_on(Pipe { pieces: [followed] }, "--rate 1000000000 {capture.options}")
+  usual = run_on(Pipe { pieces: [followed] }, "--rate 1000000000 {capture.options()}")
   lines = usual.stdout.lines().filter(line => line[..11] < in_seconds(limit))
-  words = capture.options.words().list()
-  (clock, data) = (words[3], words[5])
   edge_count = lines.sum(line => line.cut('(').1?.cut(',').0.to_int() else 48)
-  clock_levels = levels_of(followed, clock)
+  clock_levels = levels_of(followed, capture.clock)
   edges = List
     .filled_by(followed.size, at => at)
     .filter(at => at > 0 and clock_levels[at] != clock_levels[at - 1])
   checked_size = if edge_count == 0 { limit } else { max(limit, edges[edge_count - 1] + 1) }
-  levels = Set.of(levels_of(capture.samples.first_items(checked_size), data))
+  levels = Set.of(levels_of(capture.samples.first_items(checked_size), capture.data))
   stderr = if lines.is_empty() {
-    "halfdecode: no frames: the clock, on channel {clock}, never changes before --until"
+    "halfdecode: no frames: the clock, on channel {capture.clock}, never changes before --until\n"
   } else if levels.size < 2 {
-    "halfdecode: the data, on channel {data}, never changes before --until"
+    "halfdecode: the data, on channel {capture.data}, never changes before --until\n"
   } else {
     ""
   }
@@ -1091,13 +1088,13 @@ fn check_until(bursts: [Burst], start: Int, seed: u64) {
   raw = capture.samples.chunks(1 + rng.below(5000)).map(piece => copy piece)
   expect run_on(
     Pipe { pieces: raw },
-    "--rate 1000000000 {capture.options} --until {in_seconds(limit)}",
+    "--rate 1000000000 {capture.options()} --until {in_seconds(limit)}",
   ) == expected
 
   csv = capture.rows.join("").bytes.chunks(1 + rng.below(5000)).map(piece => copy piece)
   expect run_on(
     Pipe { pieces: csv },
-    "--format csv {capture.options} --until {in_seconds(start + limit)}",
+    "--format csv {capture.options()} --until {in_seconds(start + limit)}",
   ) == CommandResult { ..expected, stdout: moved_by(start, expected.stdout) }
 }
 
@@ -1200,7 +1197,7 @@ test "wherever --until and the data's one change fall, it counts up to the last 
     var trace = copy clock.bytes
     trace[at] |= 2
     outcome = run_as_raw_and_csv(trace.utf8_lossy(), "--until {in_seconds(limit * 1000)}")
-    expect outcome.stderr == if at < checked_size { "" } else { no_data_yet.trim() }
+    expect outcome.stderr == if at < checked_size { "" } else { no_data_yet }
   }
 }
 
@@ -1210,6 +1207,6 @@ test "in a frame that never ends, the data counts up to the last edge within 48 
     var trace = copy "0110".repeat(70).bytes
     trace[at] |= 2
     outcome = run_as_raw_and_csv(trace.utf8_lossy(), "--until 0.000011")
-    expect outcome.stderr == if at <= 249 { "" } else { no_data_yet.trim() }
+    expect outcome.stderr == if at <= 249 { "" } else { no_data_yet }
   }
 }
