@@ -2,20 +2,12 @@
 import random
 import system { FakeDisk, FakeEnv, FakeLog, FakeStdout }
 import server/scenarios { CommandResult, run_command, start_command }
+import ./end_to_end/traces {
+  data_high, empty_pulses, falling, frame, rising, shifted, silent_frame, silent_trace, slow_trace,
+  steady_warm_frame, unknown_mode, warm_trace,
+}
 import ./scanner { Channel }
 import ./value_model { value_text }
-
-// Returns a trace of clock pulses that carry these bits, and then a rest of 100 samples. The clock
-// is channel 0 and the data is channel 1, which holds still through each pulse.
-fn pulses(bits: Int, count: Int = 24) -> List<u8> {
-  var samples = List<u8>()
-  for bit in reverse 0..count {
-    data = u8((bits >> bit) & 1) * 2
-    samples.extend([data, data + 1, data + 1, data])
-  }
-
-  samples + List.filled(100, u8(0))
-}
 
 fn with_tool(scene: fn()) { scenarios.run(main, autostart: false, scene) }
 
@@ -23,17 +15,19 @@ const warm = "0.000001000  rising   0x4d60             21.5  ok\n"
 
 test "it reads a file or standard input" with scenarios {
   with_tool(() => {
-    scenarios.write_file("in", pulses(0x00_4d60))
+    scenarios.write_file("in", warm_trace)
     expect run_command("--rate 1000000 in") == CommandResult { stdout: warm }
-    expect run_command("--rate 1000000", input: pulses(0x00_4d60)) == CommandResult { stdout: warm }
-    expect run_command("--rate 1000000 -", input: pulses(0x00_4d60))
-      == CommandResult { stdout: warm }
+    expect run_command("--rate 1000000", input: warm_trace) == CommandResult { stdout: warm }
+    expect run_command("--rate 1000000 -", input: warm_trace) == CommandResult { stdout: warm }
   })
 }
 
 test "a fault makes the exit code 1, and the frames after it are still decoded" with scenarios {
-  samples =
-    pulses(0x01_7e00) + pulses(0, 23) + pulses(0, 25) + pulses(0x03_4d60) + pulses(0x02_c900)
+  samples = slow_trace(frame(falling, 0x7e00, :same_bit))
+    + slow_trace(silent_frame[..46])
+    + slow_trace(silent_frame + empty_pulses(1))
+    + slow_trace(frame(unknown_mode, 0x4d60, :same_bit))
+    + slow_trace(frame(shifted, 0xc900, :same_bit))
   expected = """
     0.000001000  falling  0x7e00                -  sensor fault: NaN
     0.000197000  -        -                     -  broken: too few edges (46, not 48)
@@ -49,7 +43,7 @@ test "a fault makes the exit code 1, and the frames after it are still decoded" 
 }
 
 test "the channels can be chosen" with scenarios {
-  samples = pulses(0x00_4d60).map(sample => (sample & 1) * 128 + (sample & 2) * 4 + 0b0101_0011)
+  samples = warm_trace.map(sample => (sample & 1) * 128 + (sample & 2) * 4 + 0b0101_0011)
   with_tool(() => {
     expect run_command("--rate 1000000 --clock 7 --data 3", input: samples)
       == CommandResult { stdout: warm }
@@ -57,7 +51,7 @@ test "the channels can be chosen" with scenarios {
 }
 
 test "frames that are closer than the gap run together" with scenarios {
-  samples = pulses(0x00_4d60) + pulses(0x00_4d60)  // Their edges are 102 samples apart.
+  samples = warm_trace + warm_trace  // Their edges are 102 samples apart.
   with_tool(() => {
     expect run_command("--rate 1000000 --gap 102us", input: samples).stdout
       == warm + "0.000197000  rising   0x4d60             21.5  ok\n"
@@ -67,7 +61,7 @@ test "frames that are closer than the gap run together" with scenarios {
 }
 
 test "a capture that starts or stops inside a frame breaks that frame" with scenarios {
-  samples = pulses(0x00_4d60) + pulses(0x00_4d60)
+  samples = warm_trace + warm_trace
   with_tool(() => {
     expect run_command("--rate 1000000", input: samples[1..196 + 95]).stdout.lines() == [
       "0.000002000  -        -                     -  broken: too few edges (47, not 48)",
@@ -83,7 +77,7 @@ test "a trace with no frames isn't a success" with scenarios {
   stderr = "halfdecode: no frames: the clock, on channel 5, never changes\n"
   with_tool(() => {
     expect run_command("--rate 1000000 --clock 5") == CommandResult { exit_code: 1, stderr }
-    expect run_command("--rate 1000000 --clock 5", input: pulses(0))
+    expect run_command("--rate 1000000 --clock 5", input: silent_trace)
       == CommandResult { exit_code: 1, stderr }
   })
 }
@@ -174,7 +168,7 @@ table Mistake     | arguments: Str                        | message: Str {
 test "a wrong command line exits with 2, and says why" with scenarios {
   with_tool(
     () => for mistake in Mistake.all {
-      outcome = run_command(mistake.arguments, input: pulses(0))
+      outcome = run_command(mistake.arguments, input: silent_trace)
       expect outcome.exit_code == 2 and outcome.stdout == ""
       expect outcome.stderr.contains(mistake.message)
     }
@@ -231,7 +225,7 @@ test "in any unit, a gap means what it says or is refused for its fraction" (
 
 test "a reader that goes away ends the tool with 141" with scenarios {
   with_tool(() => {
-    scenarios.write_file("in", pulses(0))
+    scenarios.write_file("in", silent_trace)
     process = start_command("--rate 1000000 in")
     process.close_output()
     expect process.wait_for_exit(1m) == 141
@@ -277,16 +271,16 @@ fn Burst.edge_count(self) -> Int {
 
 // What a line should say after its time, given the data at a burst's rising and falling edges.
 // This follows the words of SPEC.md, README.md and NOTES.md, and calls nothing of the program's.
-fn model_line(rising: [u8], falling: [u8]) -> Text {
-  edges = rising.size + falling.size
+fn model_line(at_rising: [u8], at_falling: [u8]) -> Text {
+  edges = at_rising.size + at_falling.size
   if edges < 48 { return "- - - broken: too few edges ({edges}, not 48)" }
   if edges > 48 { return "- - - broken: too many edges ({edges}, not 48)" }
 
-  status = number_from(rising[..8])
+  status = number_from(at_rising[..8])
   (mode, word) = match status % 4 {
-    0 => ("rising", number_from(rising[8..]))
-    1 => ("falling", number_from(falling[8..]))
-    2 => ("shifted", number_from(falling[8..9] + rising[9..]))
+    0 => ("rising", number_from(at_rising[8..]))
+    1 => ("falling", number_from(at_falling[8..]))
+    2 => ("shifted", number_from(at_falling[8..9] + at_rising[9..]))
     else => return "- - - broken: unknown clock mode (status 0x{status.hex(2)})"
   }
 
@@ -312,7 +306,7 @@ test "the output matches a model, on noisy traces" (bursts: [Burst], seed: u64) 
   is_cut_by_start = samples.size < 5 and bursts.first() is some(first) and first.edge_count() < 48
 
   for burst in bursts {
-    var rising = List<u8>(), falling = List<u8>()
+    var at_rising = List<u8>(), at_falling = List<u8>()
     start = samples.size
     for edge in 1..=burst.edge_count() {
       clock ^= clock_bit
@@ -320,10 +314,12 @@ test "the output matches a model, on noisy traces" (bursts: [Burst], seed: u64) 
       hold = if edge == burst.edge_count() { 5 + Int(burst.rest) } else { 1 + rng.below(4) }
       for _ in 0..hold { samples.push((u8(rng.below(256)) & ~clock_bit) | clock) }
       level = (samples[at] >> data_channel) & 1
-      if clock == 0 { falling.push(level) } else { rising.push(level) }
+      if clock == 0 { at_falling.push(level) } else { at_rising.push(level) }
     }
 
-    expected.push("{start / 1000}.{(start % 1000).zero_pad(3)}000000 {model_line(rising, falling)}")
+    expected.push(
+      "{start / 1000}.{(start % 1000).zero_pad(3)}000000 {model_line(at_rising, at_falling)}"
+    )
   }
 
   with_tool(() => {
@@ -381,7 +377,9 @@ fn run_on(take pipe: Pipe, arguments: Str = "--rate 1000000") -> CommandResult {
 }
 
 // The frames' last edges are samples 95, 299 and 495. The second begins like a whole frame.
-const three_frames = pulses(0x00_4d60) + pulses(0x00_4d60 * 4, 26) + pulses(0x00_7e00)
+const three_frames = warm_trace
+  + slow_trace(steady_warm_frame + empty_pulses(2))
+  + slow_trace(frame(rising, 0x7e00, :same_bit))
 
 const three_lines: List<Text> = [
   warm,
@@ -397,9 +395,9 @@ test "the lines are the same wherever a read ends" {
 }
 
 test "a change of the data in any one sample is seen, wherever a read ends" {
-  for at in 0..pulses(0).size {
-    var samples = pulses(0)
-    samples[at] |= 2
+  for at in 0..silent_trace.size {
+    var samples = silent_trace
+    samples[at] |= data_high
     for cut in [0, at, at + 1] {
       expect run_on(Pipe { pieces: [samples[..cut], samples[cut..]] }).stderr == ""
     }
@@ -440,14 +438,14 @@ test "after a failed read, just the frames that a rest had ended have lines" {
 }
 
 test "a failed read isn't blamed on the data line, which might have changed later" {
-  expect run_on(Pipe { pieces: [pulses(0)], is_broken: true })
+  expect run_on(Pipe { pieces: [silent_trace], is_broken: true })
     == CommandResult { exit_code: 2, stdout: zero_line("0.000001000"), stderr: broken_pipe_message }
 }
 
 test "whichever call the disk fails, the user gets the first lines and is told" with scenarios {
   // Each frame is in a piece of its own.
   quiet = List.filled(20_000, u8(0))
-  samples = pulses(0x00_4d60) + quiet + pulses(0x00_4d60) + quiet + pulses(0x00_4d60)
+  samples = warm_trace + quiet + warm_trace + quiet + warm_trace
   lines = ["0.000001000", "0.020197000", "0.040393000"].map(time => time + warm[11..])
   with_tool(() => {
     scenarios.write_file("in", samples)
@@ -469,7 +467,7 @@ test "whichever call the disk fails, the user gets the first lines and is told" 
 
 test "a read of a file that wasn't cut keeps its own reason for failing" with scenarios {
   with_tool(() => {
-    scenarios.write_file("in", pulses(0x00_4d60))
+    scenarios.write_file("in", warm_trace)
     for reason in system.FsError.all {
       Disk.read_at_yielding.answer_next(:failed(reason))
       expect run_command("--rate 1000000 in")
@@ -959,8 +957,9 @@ test "an --until that isn't written like a CSV's time is refused" with scenarios
 
 // How many samples of `three_frames` have been read at the stop, and how many lines there are.
 fn three_frames_stop(limit: Int) -> (Int, Int) {
-  rest_ends =
-    [(1, 195), (197, 399), (401, 595)].filter(frame => frame.0 < limit).map(frame => frame.1)
+  rest_ends = [(1, 195), (197, 399), (401, 595)]
+    .filter(((start, _)) => start < limit)
+    .map(((_, rest_end)) => rest_end)
   (max(limit + 1, rest_ends.last() else 0), rest_ends.size)
 }
 
