@@ -3,8 +3,9 @@ import random
 import system { FakeDisk, FakeEnv, FakeLog, FakeStdout }
 import server/scenarios { CommandResult, run_command, start_command }
 import ./end_to_end/traces {
-  data_high, empty_pulses, falling, frame, rising, shifted, silent_frame, silent_trace, slow_trace,
-  steady_warm_frame, unknown_mode, warm_trace,
+  clock_high, cold_frame, data_high, empty_pulses, falling, frame, nan_frame, pressure_frame,
+  repeated, rest, rising, shifted, short_rest, silent_frame, silent_trace, slow_trace, slowed,
+  steady_warm_frame, three_readings, unknown_mode, warm_frame, warm_trace,
 }
 import ./scanner { Channel }
 import ./value_model { value_text }
@@ -82,21 +83,7 @@ test "a trace with no frames isn't a success" with scenarios {
   })
 }
 
-// In these traces, a digit is a sample, and its lowest four bits are channels 0 to 3. Channel 4 is
-// always high.
-const at_rest = "0000000000"
-const zero_frame = "10".repeat(24)
-const warm_frame = "121212121212121212301212303012301230301212121212"
-
-const three_readings = at_rest
-  + warm_frame
-  + at_rest
-  + "121212121212123030121230303012121212123012303012"
-  + at_rest
-  + "121212121212301212301212301212301212301212121212"
-  + at_rest
-
-fn run_on_digits(trace: Str, options: Str = "") -> CommandResult {
+fn run_with_short_gap(trace: [u8], options: Str = "") -> CommandResult {
   run_command("--rate 1000000 --gap 5us {options}", input: trace)
 }
 
@@ -109,20 +96,22 @@ fn dead_data_message(channel: Int) -> Text {
 test "a data line that never changes isn't a success, and its frames keep their lines"
     with scenarios {
   with_tool(() => {
-    expect run_on_digits(three_readings, "--data 2") == CommandResult {
+    expect run_with_short_gap(three_readings, "--data 2") == CommandResult {
       exit_code: 1,
       stdout: zero_line("0.000010000") + zero_line("0.000068000") + zero_line("0.000126000"),
       stderr: dead_data_message(2),
     }
 
-    expect run_on_digits(at_rest + warm_frame + at_rest, "--data 4") == CommandResult {
+    channel_4_high = (short_rest + warm_frame + short_rest).map(sample => sample | (1 << 4))
+    expect run_with_short_gap(channel_4_high, "--data 4") == CommandResult {
       exit_code: 1,
       stdout: "0.000010000  -        -                     -  broken: unknown clock mode (status 0xff)\n",
       stderr: dead_data_message(4),
     }
 
     // Other channels don't count.
-    expect run_on_digits("0404040404" + zero_frame + "8080808080") == CommandResult {
+    others_change = repeated([0, 1 << 2], 5) + silent_frame + repeated([1 << 3, 0], 5)
+    expect run_with_short_gap(others_change) == CommandResult {
       exit_code: 1,
       stdout: zero_line("0.000010000"),
       stderr: dead_data_message(1),
@@ -132,18 +121,18 @@ test "a data line that never changes isn't a success, and its frames keep their 
 
 test "a reading of 0 is good if the data changes in a rest, or at either end" with scenarios {
   with_tool(() => {
-    expect run_on_digits("2222222222" + zero_frame + "2222222222")
+    expect run_with_short_gap(rest(10, data_high) + silent_frame + rest(10, data_high))
       == CommandResult { stdout: zero_line("0.000010000") }
-    expect run_on_digits(at_rest + zero_frame + "0".repeat(150) + "2")
+    expect run_with_short_gap(short_rest + silent_frame + rest(150) + [data_high])
       == CommandResult { stdout: zero_line("0.000010000") }
-    expect run_on_digits("2" + "0".repeat(149) + zero_frame + at_rest)
+    expect run_with_short_gap(rest(1, data_high) + rest(149) + silent_frame + short_rest)
       == CommandResult { stdout: zero_line("0.000150000") }
   })
 }
 
 test "a trace with no frames is told only of its clock" with scenarios {
   with_tool(() => {
-    expect run_on_digits(at_rest) == CommandResult {
+    expect run_with_short_gap(short_rest) == CommandResult {
       exit_code: 1,
       stderr: "halfdecode: no frames: the clock, on channel 0, never changes\n",
     }
@@ -210,7 +199,7 @@ test "in any unit, a gap means what it says or is refused for its fraction" (
 ) with scenarios {
   // There are two samples in a microsecond. The second edge is a sample too soon to start a frame,
   // and the third is just late enough.
-  trace = "0" + "1".repeat(2 * whole - 1) + "0".repeat(2 * whole) + "1"
+  trace = rest(1) + rest(2 * whole - 1, clock_high) + rest(2 * whole) + [clock_high]
   with_tool(() => {
     for gap in spellings_of(whole * 1000) {
       lines = run_command("--rate 2000000 --gap {gap}", input: trace).stdout.lines()
@@ -345,8 +334,8 @@ Pipe is Stdin {
       return if @is_broken { :failed(:denied) } else { :closed }
     }
 
-    rest = @pieces[0].split_off(min(max_bytes, @pieces[0].size))
-    :ok(replace(edit @pieces[0], rest))
+    remainder = @pieces[0].split_off(min(max_bytes, @pieces[0].size))
+    :ok(replace(edit @pieces[0], remainder))
   }
 
   fn read_into(edit self, edit into: [u8]) -> Stdin.read_into {
@@ -533,7 +522,7 @@ test "a file is CSV if its name ends in .csv, or if --format says so" with scena
 }
 
 test "anything else is raw, and so is a .csv file if --format says so" with scenarios {
-  trace = at_rest + "121212121212123030121230303012121212123012303012" + at_rest
+  trace = short_rest + pressure_frame + short_rest
   stdout = "0.000010000  falling  0x63e9           1012.5  ok\n"
   with_tool(() => {
     for name in ["misnamed.csv", "csv", "a.csv.bin"] { scenarios.write_file("./{name}", trace) }
@@ -812,11 +801,7 @@ const two_frames_csv = csv_header + warm_rows + frame_rows(600_000, 1, 0x63e9)
 const two_lines = warm_csv_line + "0.000600000  falling  0x63e9           1012.5  ok\n"
 
 // The frames begin at samples 10 and 78.
-const cold_then_nan = at_rest
-  + "121212121212301212301212301212301212301212121212"
-  + at_rest.repeat(2)
-  + "121212121212121212303030303030121212121212121212"
-  + at_rest.repeat(2)
+const cold_then_nan = short_rest + cold_frame + rest(20) + nan_frame + rest(20)
 
 const cold_line = "0.000010000  shifted  0xc920           -10.25  ok\n"
 
@@ -837,9 +822,9 @@ test "--until leaves out the faults and the bad line at the end of a capture" wi
 
 test "--until is rounded down, and a frame at just that time gets no line" with scenarios {
   with_tool(() => {
-    expect run_on_digits(cold_then_nan, "--until 0.0000780009")
+    expect run_with_short_gap(cold_then_nan, "--until 0.0000780009")
       == CommandResult { stdout: cold_line }
-    expect run_on_digits(cold_then_nan, "--until 0.000078001") == CommandResult {
+    expect run_with_short_gap(cold_then_nan, "--until 0.000078001") == CommandResult {
       exit_code: 1,
       stdout: cold_line + "0.000078000  rising   0x7e00                -  sensor fault: NaN\n",
     }
@@ -888,11 +873,11 @@ test "a data line that first changes at --until is dead" with scenarios {
 
 test "a frame that's finished after --until shows that the data changed" with scenarios {
   stdout = "0.000010000  rising   0x4d60             21.5  ok\n"
-  late_change = at_rest + "101010101010101010321010323210321032321010101010" + at_rest
+  late_change = short_rest + steady_warm_frame + short_rest
   with_tool(() => {
-    expect run_on_digits(late_change, "--until 0.000011") == CommandResult { stdout }
-    expect run_on_digits(three_readings, "--until 0.000011") == CommandResult { stdout }
-    expect run_on_digits(three_readings, "--until 0.000012") == CommandResult { stdout }
+    expect run_with_short_gap(late_change, "--until 0.000011") == CommandResult { stdout }
+    expect run_with_short_gap(three_readings, "--until 0.000011") == CommandResult { stdout }
+    expect run_with_short_gap(three_readings, "--until 0.000012") == CommandResult { stdout }
   })
 }
 
@@ -1020,7 +1005,7 @@ test "on a live pipe, the tool exits once the row that's the stop is whole" with
 test "a clock that never rests doesn't keep --until waiting" with scenarios {
   with_tool(() => {
     process = start_command("--rate 1000000 --gap 5us --until 0.00001")
-    process.type_bytes("03".repeat(125))
+    process.type_bytes(repeated([0, clock_high | data_high], 125))
     expect process.wait_for_exit(1s) == 1
     expect process.stdout()
       == "0.000001000  -        -                     -  broken: too many edges (249, not 48)\n"
@@ -1110,17 +1095,13 @@ test "frames that run together for over 48 gaps are cut at the same edge in raw 
 }
 
 // The frames begin at samples 1, 37 and 95. The first has 26 edges, and the last is a NaN.
-const begun_late = "212303012301230301212121212"
-  + at_rest
-  + "121212121212123030121230303012121212123012303012"
-  + at_rest
-  + "121212121212121212303030303030121212121212121212"
+const begun_late = warm_frame[21..] + short_rest + pressure_frame + short_rest + nan_frame
 
 test "a first frame that's cut by the start keeps its line, and isn't a pass or a failure"
     with scenarios {
   cut_line = "0.000001000  -        -                     -  broken: too few edges (26, not 48)\n"
   with_tool(() => {
-    expect run_on_digits(begun_late, "--until 0.00009")
+    expect run_with_short_gap(begun_late, "--until 0.00009")
       == CommandResult { stdout: cut_line + "0.000037000  falling  0x63e9           1012.5  ok\n" }
 
     scenarios.write_file("live.bin", begun_late)
@@ -1128,9 +1109,9 @@ test "a first frame that's cut by the start keeps its line, and isn't a pass or 
       == CommandResult { exit_code: 1, stdout: cut_line }
 
     // A later fault still fails, even in a frame that the end cuts.
-    expect run_on_digits(begun_late).exit_code == 1
-    expect run_on_digits(begun_late[..84]).exit_code == 1
-    expect run_on_digits(begun_late[..85]).exit_code == 0
+    expect run_with_short_gap(begun_late).exit_code == 1
+    expect run_with_short_gap(begun_late[..84]).exit_code == 1
+    expect run_with_short_gap(begun_late[..85]).exit_code == 0
   })
 }
 
@@ -1158,14 +1139,14 @@ test "a first frame with too many edges fails, however near the start it is" wit
 
     """
   with_tool(() => {
-    expect run_on_digits("0" + warm_frame + "12" + at_rest + warm_frame)
+    expect run_with_short_gap(rest(1) + warm_frame + warm_frame[..2] + short_rest + warm_frame)
       == CommandResult { exit_code: 1, stdout }
   })
 }
 
-// Runs a trace of digits as it is and as CSV, and returns the answer that both give.
-fn run_as_raw_and_csv(trace: Str, options: Str) -> CommandResult {
-  raw = run_on(Pipe { pieces: [trace.bytes] }, "--rate 1000000 --gap 5us {options}")
+// Runs a trace as it is and as CSV, and returns the answer that both give.
+fn run_as_raw_and_csv(trace: [u8], options: Str) -> CommandResult {
+  raw = run_on(Pipe { pieces: [trace] }, "--rate 1000000 --gap 5us {options}")
   rows = List.filled_by(trace.size, at => {
     "{in_seconds(at * 1000)},{trace[at] & 1},{(trace[at] >> 1) & 1}\n"
   })
@@ -1177,9 +1158,9 @@ fn run_as_raw_and_csv(trace: Str, options: Str) -> CommandResult {
 test "wherever a capture begins, a good sensor passes, and one with a later fault fails" {
   has_until = each(false, true)
   spacing = each(1, 4)  // Any wider, and the edges would be in different frames.
-  first = warm_frame.bytes.flat_map(digit => List.filled(spacing, digit)).utf8_lossy()
+  first = slowed(warm_frame, spacing)
   for start in 0..first.size + 10 {
-    opening = (at_rest + first)[start..] + at_rest
+    opening = (short_rest + first)[start..] + short_rest
     until = if has_until { "--until {in_seconds((opening.size + 20) * 1000)}" } else { "" }
     good = run_as_raw_and_csv(opening + warm_frame, until)
     expect good.exit_code == 0 and good.stderr == ""
@@ -1189,13 +1170,13 @@ test "wherever a capture begins, a good sensor passes, and one with a later faul
 
 test "wherever --until and the data's one change fall, it counts up to the last line's last edge" {
   // The frames' edges are at every other sample, from 10 to 104 and from 109 to 111.
-  clock = at_rest + "1100".repeat(24) + "000" + "1100" + at_rest
+  clock = short_rest + slowed(silent_frame, 2) + rest(3) + slowed(empty_pulses(1), 2) + short_rest
   limit = each(11, 50, 104, 105, 106, 109, 110, 112, 113)
   checked_size = max(limit, if limit > 109 { 112 } else { 105 })
   for at in 0..clock.size {
-    var trace = copy clock.bytes
-    trace[at] |= 2
-    outcome = run_as_raw_and_csv(trace.utf8_lossy(), "--until {in_seconds(limit * 1000)}")
+    var trace = copy clock
+    trace[at] |= data_high
+    outcome = run_as_raw_and_csv(trace, "--until {in_seconds(limit * 1000)}")
     expect outcome.stderr == if at < checked_size { "" } else { no_data_yet }
   }
 }
@@ -1203,9 +1184,9 @@ test "wherever --until and the data's one change fall, it counts up to the last 
 test "in a frame that never ends, the data counts up to the last edge within 48 gaps" {
   // The line counts the edges before sample 251, and the last of those is at 249.
   for at in 245..255 {
-    var trace = copy "0110".repeat(70).bytes
-    trace[at] |= 2
-    outcome = run_as_raw_and_csv(trace.utf8_lossy(), "--until 0.000011")
+    var trace = repeated([0, clock_high, clock_high, 0], 70)
+    trace[at] |= data_high
+    outcome = run_as_raw_and_csv(trace, "--until 0.000011")
     expect outcome.stderr == if at <= 249 { "" } else { no_data_yet }
   }
 }

@@ -50,6 +50,9 @@ pub fn empty_pulses(count: Size) -> List<u8> { repeated([clock_high, 0], count) 
 
 pub fn rest(length: Size, sample: u8 = 0) -> List<u8> { List.filled(length, sample) }
 
+// Twice the gap of 5us that the tests give for frames with an edge in every sample.
+pub const short_rest = rest(10)
+
 pub fn repeated(samples: [u8], count: Size) -> List<u8> {
   List.filled_by(count * samples.size, at => samples[at % samples.size])
 }
@@ -65,3 +68,7 @@ pub fn slow_trace(edges: [u8]) -> List<u8> { rest(1) + slowed(edges, 2) + rest(9
 
 pub const warm_trace = slow_trace(steady_warm_frame)
 pub const silent_trace = slow_trace(silent_frame)
+
+// The frames begin at samples 10, 68 and 126.
+pub const three_readings =
+  short_rest + warm_frame + short_rest + pressure_frame + short_rest + cold_frame + short_rest
