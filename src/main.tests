@@ -3,9 +3,10 @@ import random
 import system { FakeDisk, FakeEnv, FakeLog, FakeStdout }
 import server/scenarios { CommandResult, run_command, start_command }
 import ./end_to_end/traces {
-  clock_high, cold_frame, data_high, empty_pulses, falling, frame, nan_frame, pressure_frame,
-  repeated, rest, rising, shifted, short_rest, silent_frame, silent_trace, slow_trace, slowed,
-  steady_warm_frame, three_readings, unknown_mode, warm_frame, warm_trace,
+  clock_high, cold_frame, csv_header, data_high, empty_pulses, falling, frame, in_seconds,
+  nan_frame, pressure_frame, repeated, rest, rising, rows_of, shifted, short_rest, silent_frame,
+  silent_trace, slow_trace, slowed, steady_warm_frame, three_readings, timed, unknown_mode,
+  warm_frame, warm_rows, warm_trace,
 }
 import ./scanner { Channel }
 import ./value_model { value_text }
@@ -465,38 +466,12 @@ test "a read of a file that wasn't cut keeps its own reason for failing" with sc
   })
 }
 
-// One clock edge of a frame, at a time in nanoseconds.
-data Change { time: Int, clock: Int, data: Int }
-
-// Returns a frame's edges, a microsecond apart. The edge that a bit isn't sampled on sees its
-// opposite.
-fn frame_changes(start: Int, mode: Int, word: Int, first_clock: Int = 1) -> List<Change> {
-  List.filled_by(48, edge => {
-    pulse = edge / 2
-    bit = ((mode * 0x1_0000 + word) >> (23 - pulse)) & 1
-    clock = (first_clock + edge) % 2
-    is_on_falling = (mode == 1 and pulse >= 8) or (mode == 2 and pulse == 8)
-    Change { time: start + edge * 1000, clock, data: bit ^ Int(is_on_falling == (clock == 1)) }
-  })
-}
-
-fn in_seconds(nanoseconds: Int) -> Text {
-  sign = if nanoseconds < 0 { "-" } else { "" }
-  "{sign}{nanoseconds.abs() / 1_000_000_000}.{(nanoseconds.abs() % 1_000_000_000).zero_pad(9)}"
-}
-
-fn frame_rows(start: Int, mode: Int, word: Int) -> Text {
-  frame_changes(start, mode, word).map(c => "{in_seconds(c.time)},{c.clock},{c.data}\n").join("")
-}
-
-const csv_header = "Time [s],Channel 0,Channel 1\n"
-const warm_rows = "0.000000000,0,0\n" + frame_rows(200_000, 0, 0x4d60)
 const warm_csv_line = "0.000200000  rising   0x4d60             21.5  ok\n"
 
 const bench_csv = csv_header
   + warm_rows
-  + frame_rows(600_000, 1, 0x63e9)
-  + frame_rows(1_000_000, 2, 0xc920)
+  + rows_of(600_000, pressure_frame)
+  + rows_of(1_000_000, cold_frame)
   + "0.002000000,0,1\n"
 
 const bench_lines = warm_csv_line
@@ -548,17 +523,17 @@ test "a line has the file's own time, from before the trigger to long after" wit
     "Time[s], CH0, CH1",
     "-1.000000000000000, 1, 0",
   ]
-  for c in frame_changes(-416_666, 2, 0x3c00, first_clock: 0) {
-    lines.push("{in_seconds(c.time)}666666, {c.clock}, {c.data}")
+  for row in timed(-416_666, frame(shifted, 0x3c00, rests_high: true)) {
+    lines.push("{in_seconds(row.time)}666666, {row.clock}, {row.data}")
   }
 
-  for c in frame_changes(0, 0, 0xc000, first_clock: 0) {
-    lines.push("{in_seconds(c.time)}000000, {c.clock}, {c.data}")
+  for row in timed(0, frame(rising, 0xc000, rests_high: true)) {
+    lines.push("{in_seconds(row.time)}000000, {row.clock}, {row.data}")
   }
 
   lines.push("; much later")
-  for c in frame_changes(9_999_999_123_456_789, 1, 0x7bff, first_clock: 0) {
-    lines.push(" {in_seconds(c.time)}9 , {c.clock} , {c.data} ")
+  for row in timed(9_999_999_123_456_789, frame(falling, 0x7bff, rests_high: true)) {
+    lines.push(" {in_seconds(row.time)}9 , {row.clock} , {row.data} ")
   }
 
   stdout = """
@@ -574,9 +549,9 @@ test "a line has the file's own time, from before the trigger to long after" wit
 
 test "in CSV, a rest of the gap ends a frame, and one a nanosecond shorter doesn't" with scenarios {
   input = "5.000000000,0,0\n"
-    + frame_rows(5_000_001_000, 0, 0x7e00)
-    + frame_rows(5_000_068_000, 0, 0x4d60)
-    + frame_rows(5_000_134_999, 0, 0x4d60)
+    + rows_of(5_000_001_000, nan_frame)
+    + rows_of(5_000_068_000, warm_frame)
+    + rows_of(5_000_134_999, warm_frame)
   stdout = """
     5.000001000  rising   0x7e00                -  sensor fault: NaN
     5.000068000  -        -                     -  broken: too many edges (96, not 48)
@@ -588,8 +563,8 @@ test "in CSV, a rest of the gap ends a frame, and one a nanosecond shorter doesn
 }
 
 test "a CSV's channels go by position, and its dead data line is reported" with scenarios {
-  rows =
-    frame_changes(500_000_000, 0, 0x4d60).map(c => "{in_seconds(c.time)},0,3.3{c.data},{c.clock}\n")
+  rows = timed(500_000_000, warm_frame)
+    .map(row => "{in_seconds(row.time)},0,3.3{row.data},{row.clock}\n")
   with_tool(() => {
     scenarios.write_file(
       "LOOSE.CSV",
@@ -614,7 +589,7 @@ test "a CSV with no rows, or whose clock holds still, has no frames" with scenar
 
 test "at a bad line, just the frames that a rest had ended have lines" with scenarios {
   repeated_time =
-    "{csv_header}\n{warm_rows}{frame_rows(600_000, 1, 0x63e9)}0.0006470009,0,1\n0.002,0,1\n"
+    "{csv_header}\n{warm_rows}{rows_of(600_000, pressure_frame)}0.0006470009,0,1\n0.002,0,1\n"
   with_tool(() => {
     expect run_command("--format csv", input: repeated_time) == CommandResult {
       exit_code: 2,
@@ -653,8 +628,8 @@ test "a bad line's own time doesn't end a rest, and its message is the only one"
 const live_csv = warm_rows
   + "0.000346998,0,1\n"
   + "0.000346999,0,1\r\n"
-  + frame_rows(600_000, 1, 0x63e9)
-  + frame_rows(1_000_000, 2, 0xc920)
+  + rows_of(600_000, pressure_frame)
+  + rows_of(1_000_000, cold_frame)
 
 // The lines that are due once this much of `live_csv` has been read.
 fn live_lines(size: Size) -> Text {
@@ -797,7 +772,7 @@ test "a bad line stops a CSV as a failed read stops its raw trace" (
     and outcome.stderr.count("\n") == 1
 }
 
-const two_frames_csv = csv_header + warm_rows + frame_rows(600_000, 1, 0x63e9)
+const two_frames_csv = csv_header + warm_rows + rows_of(600_000, pressure_frame)
 const two_lines = warm_csv_line + "0.000600000  falling  0x63e9           1012.5  ok\n"
 
 // The frames begin at samples 10 and 78.
@@ -814,7 +789,7 @@ test "--until leaves out the faults and the bad line at the end of a capture" wi
   with_tool(() => {
     scenarios.write_file(
       "off.csv",
-      two_frames_csv + frame_rows(1_000_000, 0, 0x7e00) + "0.001400000,1,0\n0.0015,",
+      two_frames_csv + rows_of(1_000_000, nan_frame) + "0.001400000,1,0\n0.0015,",
     )
     expect run_command("--until 0.0009 off.csv") == CommandResult { stdout: two_lines }
   })
@@ -833,9 +808,9 @@ test "--until is rounded down, and a frame at just that time gets no line" with 
 
 test "--until is on the scale of a CSV's own times, and may be negative" with scenarios {
   input = "-1.000000000,0,0\n"
-    + frame_rows(-900_000, 0, 0x7e00)
-    + frame_rows(-500_000, 2, 0x3c00)
-    + frame_rows(-100_000, 0, 0x4d60)
+    + rows_of(-900_000, nan_frame)
+    + rows_of(-500_000, frame(shifted, 0x3c00))
+    + rows_of(-100_000, warm_frame)
   stdout = """
     -0.000900000  rising   0x7e00                -  sensor fault: NaN
     -0.000500000  shifted  0x3c00                1  ok
@@ -859,9 +834,8 @@ test "a bad line doesn't reach --until, whatever its time" with scenarios {
 }
 
 test "a data line that first changes at --until is dead" with scenarios {
-  zeros = frame_changes(500_000_000, 0, 0).map(c => "{in_seconds(c.time)},{c.clock},0\n").join("")
-  late =
-    "{csv_header}0.000000000,0,0\n{zeros}2.000000000,0,1\n{frame_rows(3_000_000_000, 0, 0x4d60)}"
+  zeros = rows_of(500_000_000, silent_frame)
+  late = "{csv_header}0.000000000,0,0\n{zeros}2.000000000,0,1\n{rows_of(3_000_000_000, warm_frame)}"
   with_tool(() => {
     scenarios.write_file("late.csv", late)
     expect run_command("--until 2 late.csv")
@@ -883,7 +857,7 @@ test "a frame that's finished after --until shows that the data changed" with sc
 
 test "after --until, a change at a frame's last edge counts, and one just after it doesn't"
     with scenarios {
-  zeros = frame_changes(200_000, 0, 0)[..47].map(c => "{in_seconds(c.time)},{c.clock},0\n").join("")
+  zeros = rows_of(200_000, silent_frame[..47])
   opening = "{csv_header}0.000000000,0,0\n{zeros}"
   stdout = zero_line("0.000200000")
   with_tool(() => {
@@ -1117,8 +1091,7 @@ test "a first frame that's cut by the start keeps its line, and isn't a pass or 
 
 test "a short first frame is excused only if it's less than a gap after the first row"
     with scenarios {
-  rows =
-    frame_rows(-200_000, 0, 0x4d60).lines()[..46].join("\n") + "\n" + frame_rows(200_000, 2, 0xc920)
+  rows = rows_of(-200_000, warm_frame[..46]) + rows_of(200_000, cold_frame)
   stdout = """
     -0.000200000  -        -                     -  broken: too few edges (46, not 48)
     0.000200000  shifted  0xc920           -10.25  ok
@@ -1147,11 +1120,8 @@ test "a first frame with too many edges fails, however near the start it is" wit
 // Runs a trace as it is and as CSV, and returns the answer that both give.
 fn run_as_raw_and_csv(trace: [u8], options: Str) -> CommandResult {
   raw = run_on(Pipe { pieces: [trace] }, "--rate 1000000 --gap 5us {options}")
-  rows = List.filled_by(trace.size, at => {
-    "{in_seconds(at * 1000)},{trace[at] & 1},{(trace[at] >> 1) & 1}\n"
-  })
-
-  expect run_on(Pipe { pieces: [rows.join("").bytes] }, "--format csv --gap 5us {options}") == raw
+  expect run_on(Pipe { pieces: [rows_of(0, trace).bytes] }, "--format csv --gap 5us {options}")
+    == raw
   raw
 }
 

@@ -72,3 +72,28 @@ pub const silent_trace = slow_trace(silent_frame)
 // The frames begin at samples 10, 68 and 126.
 pub const three_readings =
   short_rest + warm_frame + short_rest + pressure_frame + short_rest + cold_frame + short_rest
+
+// One sample's levels, at a time in nanoseconds.
+pub data TimedSample { time: Int, clock: u8, data: u8 }
+
+// Puts samples a microsecond apart, from a time in nanoseconds.
+pub fn timed(start: Int, samples: [u8]) -> List<TimedSample> {
+  List.filled_by(samples.size, at => {
+    TimedSample { time: start + at * 1000, clock: samples[at] & 1, data: (samples[at] >> 1) & 1 }
+  })
+}
+
+pub fn in_seconds(nanoseconds: Int) -> Text {
+  sign = if nanoseconds < 0 { "-" } else { "" }
+  "{sign}{nanoseconds.abs() / 1_000_000_000}.{(nanoseconds.abs() % 1_000_000_000).zero_pad(9)}"
+}
+
+// Returns a row for each sample, in the usual form.
+pub fn rows_of(start: Int, samples: [u8]) -> Text {
+  timed(start, samples).map(row => "{in_seconds(row.time)},{row.clock},{row.data}\n").join("")
+}
+
+pub const csv_header = "Time [s],Channel 0,Channel 1\n"
+
+// These are 49 lines, and the frame's edges are from 0.0002 to 0.000247.
+pub const warm_rows = "0.000000000,0,0\n" + rows_of(200_000, warm_frame)
