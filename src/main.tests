@@ -2,18 +2,19 @@
 import random
 import system { FakeDisk, FakeEnv, FakeLog, FakeStdout }
 import server/scenarios { CommandResult, run_command, start_command }
+import ./end_to_end/drawn_captures { Burst, Capture, draw_capture, moved_by }
+import ./end_to_end/fixtures {
+  bench_csv, bench_lines, live_csv, three_frames, three_lines, two_frames_csv, two_lines, warm,
+  warm_csv_line, zero_line,
+}
 import ./end_to_end/traces {
   clock_high, cold_frame, csv_header, data_high, empty_pulses, falling, frame, in_seconds,
   nan_frame, pressure_frame, repeated, rest, rising, rows_of, shifted, short_rest, silent_frame,
-  silent_trace, slow_trace, slowed, steady_warm_frame, three_readings, timed, unknown_mode,
-  warm_frame, warm_rows, warm_trace,
+  silent_trace, slowed, steady_warm_frame, three_readings, timed, warm_frame, warm_rows, warm_trace,
 }
 import ./scanner { Channel }
-import ./value_model { value_text }
 
-fn with_tool(scene: fn()) { scenarios.run(main, autostart: false, scene) }
-
-const warm = "0.000001000  rising   0x4d60             21.5  ok\n"
+pub fn with_tool(scene: fn()) { scenarios.run(main, autostart: false, scene) }
 
 test "it reads a file or standard input" with scenarios {
   with_tool(() => {
@@ -21,57 +22,6 @@ test "it reads a file or standard input" with scenarios {
     expect run_command("--rate 1000000 in") == CommandResult { stdout: warm }
     expect run_command("--rate 1000000", input: warm_trace) == CommandResult { stdout: warm }
     expect run_command("--rate 1000000 -", input: warm_trace) == CommandResult { stdout: warm }
-  })
-}
-
-test "a fault makes the exit code 1, and the frames after it are still decoded" with scenarios {
-  samples = slow_trace(frame(falling, 0x7e00, :same_bit))
-    + slow_trace(silent_frame[..46])
-    + slow_trace(silent_frame + empty_pulses(1))
-    + slow_trace(frame(unknown_mode, 0x4d60, :same_bit))
-    + slow_trace(frame(shifted, 0xc900, :same_bit))
-  expected = """
-    0.000001000  falling  0x7e00                -  sensor fault: NaN
-    0.000197000  -        -                     -  broken: too few edges (46, not 48)
-    0.000389000  -        -                     -  broken: too many edges (50, not 48)
-    0.000589000  -        -                     -  broken: unknown clock mode (status 0x03)
-    0.000785000  shifted  0xc900              -10  ok
-
-    """
-  with_tool(() => {
-    expect run_command("--rate 1000000", input: samples)
-      == CommandResult { exit_code: 1, stdout: expected }
-  })
-}
-
-test "the channels can be chosen" with scenarios {
-  samples = warm_trace.map(sample => (sample & 1) * 128 + (sample & 2) * 4 + 0b0101_0011)
-  with_tool(() => {
-    expect run_command("--rate 1000000 --clock 7 --data 3", input: samples)
-      == CommandResult { stdout: warm }
-  })
-}
-
-test "frames that are closer than the gap run together" with scenarios {
-  samples = warm_trace + warm_trace  // Their edges are 102 samples apart.
-  with_tool(() => {
-    expect run_command("--rate 1000000 --gap 102us", input: samples).stdout
-      == warm + "0.000197000  rising   0x4d60             21.5  ok\n"
-    expect run_command("--rate 1000000 --gap 103us", input: samples).stdout
-      == "0.000001000  -        -                     -  broken: too many edges (96, not 48)\n"
-  })
-}
-
-test "a capture that starts or stops inside a frame breaks that frame" with scenarios {
-  samples = warm_trace + warm_trace
-  with_tool(() => {
-    expect run_command("--rate 1000000", input: samples[1..196 + 95]).stdout.lines() == [
-      "0.000002000  -        -                     -  broken: too few edges (47, not 48)",
-      "0.000196000  -        -                     -  broken: too few edges (47, not 48)",
-    ]
-
-    // With all of its edges, it's whole, even with no rest before or after it.
-    expect run_command("--rate 1000000", input: samples[..96]) == CommandResult { stdout: warm }
   })
 }
 
@@ -84,11 +34,9 @@ test "a trace with no frames isn't a success" with scenarios {
   })
 }
 
-fn run_with_short_gap(trace: [u8], options: Str = "") -> CommandResult {
+pub fn run_with_short_gap(trace: [u8], options: Str = "") -> CommandResult {
   run_command("--rate 1000000 --gap 5us {options}", input: trace)
 }
-
-fn zero_line(time: Str) -> Text { "{time}  rising   0x0000                0  ok\n" }
 
 fn dead_data_message(channel: Int) -> Text {
   "halfdecode: the data, on channel {channel}, never changes\n"
@@ -246,87 +194,10 @@ test "help that can be written is printed whole, with exit code 0" with scenario
   })
 }
 
-// One burst of clock edges, and the rest after it. Most are whole frames.
-data Burst { length: Length, rest: u8 }
-type Length = whole | one_short | one_over | other(u8)
-
-fn Burst.edge_count(self) -> Int {
-  match @length {
-    :whole => 48
-    :one_short => 47
-    :one_over => 49
-    :other(count) => Int(count) + 1
-  }
-}
-
-// What a line should say after its time, given the data at a burst's rising and falling edges.
-// This follows the words of SPEC.md, README.md and NOTES.md, and calls nothing of the program's.
-fn model_line(at_rising: [u8], at_falling: [u8]) -> Text {
-  edges = at_rising.size + at_falling.size
-  if edges < 48 { return "- - - broken: too few edges ({edges}, not 48)" }
-  if edges > 48 { return "- - - broken: too many edges ({edges}, not 48)" }
-
-  status = number_from(at_rising[..8])
-  (mode, word) = match status % 4 {
-    0 => ("rising", number_from(at_rising[8..]))
-    1 => ("falling", number_from(at_falling[8..]))
-    2 => ("shifted", number_from(at_falling[8..9] + at_rising[9..]))
-    else => return "- - - broken: unknown clock mode (status 0x{status.hex(2)})"
-  }
-
-  value = value_text(word) else return "{mode} 0x{word.hex(4)} - sensor fault: NaN"
-  "{mode} 0x{word.hex(4)} {value} ok"
-}
-
-fn number_from(bits: [u8]) -> Int {
-  var number = 0
-  for bit in bits { number = number * 2 + bit }
-  number
-}
-
-// The clock's timing is uneven, and every other channel is noise, the data included. So a bit
-// that's read from the wrong edge, or one sample early or late, is wrong half of the time.
-test "the output matches a model, on noisy traces" (bursts: [Burst], seed: u64) with scenarios {
-  var rng = random.new(seed), samples = List<u8>(), expected = List<Text>()
-  clock_channel = rng.below(8)
-  data_channel = (clock_channel + 1 + rng.below(7)) % 8
-  clock_bit = u8(1) << clock_channel
-  var clock = if rng.below(2) == 0 { u8(0) } else { clock_bit }
-  samples.grow_by(1 + rng.below(7), clock)
-  is_cut_by_start = samples.size < 5 and bursts.first() is some(first) and first.edge_count() < 48
-
-  for burst in bursts {
-    var at_rising = List<u8>(), at_falling = List<u8>()
-    start = samples.size
-    for edge in 1..=burst.edge_count() {
-      clock ^= clock_bit
-      at = samples.size
-      hold = if edge == burst.edge_count() { 5 + Int(burst.rest) } else { 1 + rng.below(4) }
-      for _ in 0..hold { samples.push((u8(rng.below(256)) & ~clock_bit) | clock) }
-      level = (samples[at] >> data_channel) & 1
-      if clock == 0 { at_falling.push(level) } else { at_rising.push(level) }
-    }
-
-    expected.push(
-      "{start / 1000}.{(start % 1000).zero_pad(3)}000000 {model_line(at_rising, at_falling)}"
-    )
-  }
-
-  with_tool(() => {
-    arguments = "--rate 1000 --gap 5ms --clock {clock_channel} --data {data_channel}"
-    outcome = run_command(arguments, input: samples)
-    expect outcome.stdout.lines().map(line => line.words().list().join(" ")) == expected
-    counted = expected[Int(is_cut_by_start)..]
-    is_clean = not counted.is_empty() and counted.all(line => line.ends_with(" ok"))
-    data_levels = Set.of(samples.map(sample => (sample >> data_channel) & 1))
-    expect outcome.exit_code == if is_clean and data_levels.size == 2 { 0 } else { 1 }
-  })
-}
-
 // Standard input that arrives in these pieces, and then ends or fails.
-shared type Pipe { pieces: List<List<u8>>, is_broken: Bool = false }
+pub shared type Pipe { pub pieces: List<List<u8>>, pub is_broken: Bool = false }
 
-const broken_pipe_message = "halfdecode: \"standard input\": access is denied\n"
+pub const broken_pipe_message = "halfdecode: \"standard input\": access is denied\n"
 
 Pipe is Stdin {
   fn read(edit self, max_bytes: Int) -> Stdin.read {
@@ -355,7 +226,7 @@ Pipe is Stdin {
 }
 
 // A scene's input can't fail, so this calls main directly.
-fn run_on(take pipe: Pipe, arguments: Str = "--rate 1000000") -> CommandResult {
+pub fn run_on(take pipe: Pipe, arguments: Str = "--rate 1000000") -> CommandResult {
   var env = FakeEnv.new(), stdout = FakeStdout.new(), log = FakeLog.new(), exit_code = 0
   env.arguments = arguments.words().map(word => "{word}")
   with Env = take env, Stdin = take pipe, Stdout, Console = edit stdout, Log = edit log {
@@ -365,17 +236,6 @@ fn run_on(take pipe: Pipe, arguments: Str = "--rate 1000000") -> CommandResult {
   stderr = log.lines.map(line => "{line}\n").join("")
   CommandResult { exit_code, stdout: stdout.out.utf8_lossy(), stderr }
 }
-
-// The frames' last edges are samples 95, 299 and 495. The second begins like a whole frame.
-const three_frames = warm_trace
-  + slow_trace(steady_warm_frame + empty_pulses(2))
-  + slow_trace(frame(rising, 0x7e00, :same_bit))
-
-const three_lines: List<Text> = [
-  warm,
-  "0.000197000  -        -                     -  broken: too many edges (52, not 48)\n",
-  "0.000401000  rising   0x7e00                -  sensor fault: NaN\n",
-]
 
 test "the lines are the same wherever a read ends" {
   for cut in 0..=three_frames.size {
@@ -465,18 +325,6 @@ test "a read of a file that wasn't cut keeps its own reason for failing" with sc
     }
   })
 }
-
-const warm_csv_line = "0.000200000  rising   0x4d60             21.5  ok\n"
-
-const bench_csv = csv_header
-  + warm_rows
-  + rows_of(600_000, pressure_frame)
-  + rows_of(1_000_000, cold_frame)
-  + "0.002000000,0,1\n"
-
-const bench_lines = warm_csv_line
-  + "0.000600000  falling  0x63e9           1012.5  ok\n"
-  + "0.001000000  shifted  0xc920           -10.25  ok\n"
 
 test "a file is CSV if its name ends in .csv, or if --format says so" with scenarios {
   with_tool(() => {
@@ -624,13 +472,6 @@ test "a bad line's own time doesn't end a rest, and its message is the only one"
   })
 }
 
-// The first frame's rest is complete at its last row here, and the second's at the third's first.
-const live_csv = warm_rows
-  + "0.000346998,0,1\n"
-  + "0.000346999,0,1\r\n"
-  + rows_of(600_000, pressure_frame)
-  + rows_of(1_000_000, cold_frame)
-
 // The lines that are due once this much of `live_csv` has been read.
 fn live_lines(size: Size) -> Text {
   ended = ["0.000346999,0,1\r\n", "0.001000000,1,0\n"].count(row => live_csv[..size].contains(row))
@@ -677,63 +518,6 @@ test "a reader that goes away during a CSV ends the tool with 141" with scenario
   })
 }
 
-// A drawn capture, as CSV and as the raw trace that it stands for.
-data Capture {
-  clock: Channel,
-  data: Channel,
-  rows: List<Text> = [],
-  samples: List<u8> = [],
-  row_ends: List<Size> = [],  // How many samples there are, up to and including each row's.
-}
-
-fn Capture.options(self) -> Text { "--gap 1us --clock {@clock} --data {@data}" }
-
-// The gap is 1,000 samples, and each rest is within two samples of that. Some rows change nothing,
-// the data is noise, and times have digits that are rounded away.
-fn draw_capture(bursts: [Burst], start: Int, edit rng: random.Rng) -> Capture {
-  clock_channel = rng.below(8)
-  data_channel = (clock_channel + 1 + rng.below(7)) % 8
-  clock_bit = u8(1) << clock_channel
-  var steps: List<(Int, Bool)> = [(0, false)]  // The wait before each row, and if it's an edge.
-  for burst in bursts {
-    for edge in 0..burst.edge_count() {
-      wait = if edge == 0 { 998 + Int(burst.rest) % 5 } else { 1 + rng.below(4) }
-      early = rng.below(min(wait, 3))
-      if early > 0 {
-        steps.extend([(wait - early, false), (early, true)])
-      } else {
-        steps.push((wait, true))
-      }
-    }
-  }
-
-  var capture = Capture { clock: clock_channel, data: data_channel }
-  for (wait, is_edge) in steps {
-    held = capture.samples.last() else u8(rng.below(256))
-    sample = (u8(rng.below(256)) & ~clock_bit) | ((if is_edge { ~held } else { held }) & clock_bit)
-    capture.samples.grow_by(max(wait - 1, 0), held)
-
-    time = start + capture.samples.size
-    text = if time < 0 { "-" + in_seconds(-time - 1) + "5" } else { in_seconds(time) + "5" }
-    levels = List.filled_by(8, channel => "{(sample >> channel) & 1}")
-    capture.rows.push("{text},{levels.join(",")}\n")
-    capture.samples.push(sample)
-    capture.row_ends.push(capture.samples.size)
-  }
-
-  capture
-}
-
-// Moves the times in a raw trace's listing.
-fn moved_by(start: Int, listing: Str) -> Text {
-  listing.lines()
-    .map(line => {
-      nanoseconds = line[..11].replace(".", "").to_int() else panic("a line begins with its time")
-      "{in_seconds(start + nanoseconds)}{line[11..]}\n"
-    })
-    .join("")
-}
-
 test "a CSV gives what its raw trace does, with the times moved" (
   bursts: [Burst],
   start: i32,
@@ -771,9 +555,6 @@ test "a bad line stops a CSV as a failed read stops its raw trace" (
   expect outcome.stderr.starts_with("halfdecode: line {good + 1}: ")
     and outcome.stderr.count("\n") == 1
 }
-
-const two_frames_csv = csv_header + warm_rows + rows_of(600_000, pressure_frame)
-const two_lines = warm_csv_line + "0.000600000  falling  0x63e9           1012.5  ok\n"
 
 // The frames begin at samples 10 and 78.
 const cold_then_nan = short_rest + cold_frame + rest(20) + nan_frame + rest(20)
@@ -1118,7 +899,7 @@ test "a first frame with too many edges fails, however near the start it is" wit
 }
 
 // Runs a trace as it is and as CSV, and returns the answer that both give.
-fn run_as_raw_and_csv(trace: [u8], options: Str) -> CommandResult {
+pub fn run_as_raw_and_csv(trace: [u8], options: Str) -> CommandResult {
   raw = run_on(Pipe { pieces: [trace] }, "--rate 1000000 --gap 5us {options}")
   expect run_on(Pipe { pieces: [rows_of(0, trace).bytes] }, "--format csv --gap 5us {options}")
     == raw
