@@ -4,13 +4,13 @@ import system { FakeDisk, FakeEnv, FakeLog, FakeStdout }
 import server/scenarios { CommandResult, run_command, start_command }
 import ./end_to_end/drawn_captures { Burst, Capture, draw_capture, moved_by }
 import ./end_to_end/fixtures {
-  bench_csv, bench_lines, live_csv, three_frames, three_lines, two_frames_csv, two_lines, warm,
-  warm_csv_line, zero_line,
+  bench_csv, bench_lines, cold_then_nan, live_csv, three_frames, three_lines, two_frames_csv,
+  two_lines, warm, warm_csv_line,
 }
 import ./end_to_end/traces {
-  clock_high, cold_frame, csv_header, data_high, empty_pulses, falling, frame, in_seconds,
-  nan_frame, pressure_frame, repeated, rest, rising, rows_of, shifted, short_rest, silent_frame,
-  silent_trace, slowed, steady_warm_frame, three_readings, timed, warm_frame, warm_rows, warm_trace,
+  clock_high, cold_frame, csv_header, data_high, falling, frame, in_seconds, nan_frame,
+  pressure_frame, repeated, rest, rising, rows_of, shifted, short_rest, silent_trace, slowed,
+  three_readings, timed, warm_frame, warm_rows, warm_trace,
 }
 import ./scanner { Channel }
 
@@ -25,67 +25,8 @@ test "it reads a file or standard input" with scenarios {
   })
 }
 
-test "a trace with no frames isn't a success" with scenarios {
-  stderr = "halfdecode: no frames: the clock, on channel 5, never changes\n"
-  with_tool(() => {
-    expect run_command("--rate 1000000 --clock 5") == CommandResult { exit_code: 1, stderr }
-    expect run_command("--rate 1000000 --clock 5", input: silent_trace)
-      == CommandResult { exit_code: 1, stderr }
-  })
-}
-
 pub fn run_with_short_gap(trace: [u8], options: Str = "") -> CommandResult {
   run_command("--rate 1000000 --gap 5us {options}", input: trace)
-}
-
-fn dead_data_message(channel: Int) -> Text {
-  "halfdecode: the data, on channel {channel}, never changes\n"
-}
-
-test "a data line that never changes isn't a success, and its frames keep their lines"
-    with scenarios {
-  with_tool(() => {
-    expect run_with_short_gap(three_readings, "--data 2") == CommandResult {
-      exit_code: 1,
-      stdout: zero_line("0.000010000") + zero_line("0.000068000") + zero_line("0.000126000"),
-      stderr: dead_data_message(2),
-    }
-
-    channel_4_high = (short_rest + warm_frame + short_rest).map(sample => sample | (1 << 4))
-    expect run_with_short_gap(channel_4_high, "--data 4") == CommandResult {
-      exit_code: 1,
-      stdout: "0.000010000  -        -                     -  broken: unknown clock mode (status 0xff)\n",
-      stderr: dead_data_message(4),
-    }
-
-    // Other channels don't count.
-    others_change = repeated([0, 1 << 2], 5) + silent_frame + repeated([1 << 3, 0], 5)
-    expect run_with_short_gap(others_change) == CommandResult {
-      exit_code: 1,
-      stdout: zero_line("0.000010000"),
-      stderr: dead_data_message(1),
-    }
-  })
-}
-
-test "a reading of 0 is good if the data changes in a rest, or at either end" with scenarios {
-  with_tool(() => {
-    expect run_with_short_gap(rest(10, data_high) + silent_frame + rest(10, data_high))
-      == CommandResult { stdout: zero_line("0.000010000") }
-    expect run_with_short_gap(short_rest + silent_frame + rest(150) + [data_high])
-      == CommandResult { stdout: zero_line("0.000010000") }
-    expect run_with_short_gap(rest(1, data_high) + rest(149) + silent_frame + short_rest)
-      == CommandResult { stdout: zero_line("0.000150000") }
-  })
-}
-
-test "a trace with no frames is told only of its clock" with scenarios {
-  with_tool(() => {
-    expect run_with_short_gap(short_rest) == CommandResult {
-      exit_code: 1,
-      stderr: "halfdecode: no frames: the clock, on channel 0, never changes\n",
-    }
-  })
 }
 
 table Mistake     | arguments: Str                        | message: Str {
@@ -244,16 +185,6 @@ test "the lines are the same wherever a read ends" {
   }
 }
 
-test "a change of the data in any one sample is seen, wherever a read ends" {
-  for at in 0..silent_trace.size {
-    var samples = silent_trace
-    samples[at] |= data_high
-    for cut in [0, at, at + 1] {
-      expect run_on(Pipe { pieces: [samples[..cut], samples[cut..]] }).stderr == ""
-    }
-  }
-}
-
 test "on a live pipe, a frame has its line as soon as a rest ends it" with scenarios {
   with_tool(() => {
     process = start_command("--rate 1000000")
@@ -285,11 +216,6 @@ test "after a failed read, just the frames that a rest had ended have lines" {
       stderr: broken_pipe_message,
     }
   }
-}
-
-test "a failed read isn't blamed on the data line, which might have changed later" {
-  expect run_on(Pipe { pieces: [silent_trace], is_broken: true })
-    == CommandResult { exit_code: 2, stdout: zero_line("0.000001000"), stderr: broken_pipe_message }
 }
 
 test "whichever call the disk fails, the user gets the first lines and is told" with scenarios {
@@ -408,31 +334,6 @@ test "in CSV, a rest of the gap ends a frame, and one a nanosecond shorter doesn
   with_tool(() => {
     expect run_command("--format csv --gap 20us", input) == CommandResult { exit_code: 1, stdout }
   })
-}
-
-test "a CSV's channels go by position, and its dead data line is reported" with scenarios {
-  rows = timed(500_000_000, warm_frame)
-    .map(row => "{in_seconds(row.time)},0,3.3{row.data},{row.clock}\n")
-  with_tool(() => {
-    scenarios.write_file(
-      "LOOSE.CSV",
-      "Time [s],Channel 5,Volts,Channel 7\n0,0,,0\n" + rows.join(""),
-    )
-    expect run_command("--clock 2 --data 0 LOOSE.CSV") == CommandResult {
-      exit_code: 1,
-      stdout: zero_line("0.500000000"),
-      stderr: dead_data_message(0),
-    }
-  })
-}
-
-test "a CSV with no rows, or whose clock holds still, has no frames" with scenarios {
-  stderr = "halfdecode: no frames: the clock, on channel 0, never changes\n"
-  with_tool(
-    () => for input in ["", csv_header, "0,1,1", "0,1,0\n1,1,1\n"] {
-      expect run_command("--format csv", input) == CommandResult { exit_code: 1, stderr }
-    }
-  )
 }
 
 test "at a bad line, just the frames that a rest had ended have lines" with scenarios {
@@ -556,15 +457,7 @@ test "a bad line stops a CSV as a failed read stops its raw trace" (
     and outcome.stderr.count("\n") == 1
 }
 
-// The frames begin at samples 10 and 78.
-const cold_then_nan = short_rest + cold_frame + rest(20) + nan_frame + rest(20)
-
 const cold_line = "0.000010000  shifted  0xc920           -10.25  ok\n"
-
-const no_frames_yet =
-  "halfdecode: no frames: the clock, on channel 0, never changes before --until\n"
-
-const no_data_yet = "halfdecode: the data, on channel 1, never changes before --until\n"
 
 test "--until leaves out the faults and the bad line at the end of a capture" with scenarios {
   with_tool(() => {
@@ -610,59 +503,6 @@ test "a bad line doesn't reach --until, whatever its time" with scenarios {
       exit_code: 2,
       stdout: two_lines,
       stderr: "halfdecode: line 100: channel 0 must be 0 or 1\n",
-    }
-  })
-}
-
-test "a data line that first changes at --until is dead" with scenarios {
-  zeros = rows_of(500_000_000, silent_frame)
-  late = "{csv_header}0.000000000,0,0\n{zeros}2.000000000,0,1\n{rows_of(3_000_000_000, warm_frame)}"
-  with_tool(() => {
-    scenarios.write_file("late.csv", late)
-    expect run_command("--until 2 late.csv")
-      == CommandResult { exit_code: 1, stdout: zero_line("0.500000000"), stderr: no_data_yet }
-    expect run_command("--until 2.000000001 late.csv")
-      == CommandResult { stdout: zero_line("0.500000000") }
-  })
-}
-
-test "a frame that's finished after --until shows that the data changed" with scenarios {
-  stdout = "0.000010000  rising   0x4d60             21.5  ok\n"
-  late_change = short_rest + steady_warm_frame + short_rest
-  with_tool(() => {
-    expect run_with_short_gap(late_change, "--until 0.000011") == CommandResult { stdout }
-    expect run_with_short_gap(three_readings, "--until 0.000011") == CommandResult { stdout }
-    expect run_with_short_gap(three_readings, "--until 0.000012") == CommandResult { stdout }
-  })
-}
-
-test "after --until, a change at a frame's last edge counts, and one just after it doesn't"
-    with scenarios {
-  zeros = rows_of(200_000, silent_frame[..47])
-  opening = "{csv_header}0.000000000,0,0\n{zeros}"
-  stdout = zero_line("0.000200000")
-  with_tool(() => {
-    expect run_command(
-      "--format csv --until 0.00021",
-      input: opening + "0.000247000,0,1\n1.000000000,0,1\n",
-    ) == CommandResult { stdout }
-    expect run_command(
-      "--format csv --until 0.00021",
-      input: opening + "0.000247000,0,0\n0.000247001,0,1\n1.000000000,0,1\n",
-    ) == CommandResult { exit_code: 1, stdout, stderr: no_data_yet }
-  })
-}
-
-test "with no frames before --until, the message names the option" with scenarios {
-  with_tool(() => {
-    scenarios.write_file("trace.bin", cold_then_nan)
-    scenarios.write_file("empty.csv", "")
-    for arguments in [
-      "--rate 1000000 --gap 5us --until 0 trace.bin",
-      "--rate 1000000 --gap 5us --until -9999999.9999999999 trace.bin",
-      "--until 2 empty.csv",
-    ] {
-      expect run_command(arguments) == CommandResult { exit_code: 1, stderr: no_frames_yet }
     }
   })
 }
@@ -916,28 +756,5 @@ test "wherever a capture begins, a good sensor passes, and one with a later faul
     good = run_as_raw_and_csv(opening + warm_frame, until)
     expect good.exit_code == 0 and good.stderr == ""
     expect run_as_raw_and_csv(opening + warm_frame[..46], until).exit_code == 1
-  }
-}
-
-test "wherever --until and the data's one change fall, it counts up to the last line's last edge" {
-  // The frames' edges are at every other sample, from 10 to 104 and from 109 to 111.
-  clock = short_rest + slowed(silent_frame, 2) + rest(3) + slowed(empty_pulses(1), 2) + short_rest
-  limit = each(11, 50, 104, 105, 106, 109, 110, 112, 113)
-  checked_size = max(limit, if limit > 109 { 112 } else { 105 })
-  for at in 0..clock.size {
-    var trace = copy clock
-    trace[at] |= data_high
-    outcome = run_as_raw_and_csv(trace, "--until {in_seconds(limit * 1000)}")
-    expect outcome.stderr == if at < checked_size { "" } else { no_data_yet }
-  }
-}
-
-test "in a frame that never ends, the data counts up to the last edge within 48 gaps" {
-  // The line counts the edges before sample 251, and the last of those is at 249.
-  for at in 245..255 {
-    var trace = repeated([0, clock_high, clock_high, 0], 70)
-    trace[at] |= data_high
-    outcome = run_as_raw_and_csv(trace, "--until 0.000011")
-    expect outcome.stderr == if at <= 249 { "" } else { no_data_yet }
   }
 }

@@ -1,7 +1,7 @@
 // Draws captures at random, for the tests that compare the command with a model or with itself.
 import random
 import ../scanner { Channel }
-import ./traces { in_seconds, rest }
+import ./traces { in_seconds }
 
 // One burst of clock edges, and the rest after it. Most are whole frames.
 pub data Burst { length: Length, rest: u8 }

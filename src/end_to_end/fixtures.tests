@@ -1,7 +1,7 @@
 // Traces that the tests of several subjects use, and the lines that they should give.
 import ./traces {
-  cold_frame, csv_header, empty_pulses, falling, frame, pressure_frame, rising, rows_of, shifted,
-  slow_trace, steady_warm_frame, warm_rows, warm_trace,
+  cold_frame, csv_header, empty_pulses, frame, nan_frame, pressure_frame, rest, rising, rows_of,
+  short_rest, slow_trace, steady_warm_frame, warm_rows, warm_trace,
 }
 
 pub const warm = "0.000001000  rising   0x4d60             21.5  ok\n"
@@ -41,3 +41,6 @@ pub const live_csv = warm_rows
   + "0.000346999,0,1\r\n"
   + rows_of(600_000, pressure_frame)
   + rows_of(1_000_000, cold_frame)
+
+// The frames begin at samples 10 and 78.
+pub const cold_then_nan = short_rest + cold_frame + rest(20) + nan_frame + rest(20)

@@ -6,7 +6,7 @@ import ../value_model { value_text }
 import ./drawn_captures { Burst }
 import ./fixtures { warm }
 import ./traces {
-  empty_pulses, falling, frame, rising, shifted, silent_frame, slow_trace, unknown_mode, warm_trace,
+  empty_pulses, falling, frame, shifted, silent_frame, slow_trace, unknown_mode, warm_trace,
 }
 
 test "a fault makes the exit code 1, and the frames after it are still decoded" with scenarios {
