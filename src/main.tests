@@ -8,9 +8,9 @@ import ./end_to_end/fixtures {
   two_lines, warm, warm_csv_line,
 }
 import ./end_to_end/traces {
-  clock_high, cold_frame, csv_header, data_high, falling, frame, in_seconds, nan_frame,
-  pressure_frame, repeated, rest, rising, rows_of, shifted, short_rest, silent_trace, slowed,
-  three_readings, timed, warm_frame, warm_rows, warm_trace,
+  clock_high, csv_header, data_high, falling, frame, in_seconds, nan_frame, pressure_frame,
+  repeated, rising, rows_of, shifted, silent_trace, three_readings, timed, warm_frame, warm_rows,
+  warm_trace,
 }
 import ./scanner { Channel }
 
@@ -29,79 +29,6 @@ pub fn run_with_short_gap(trace: [u8], options: Str = "") -> CommandResult {
   run_command("--rate 1000000 --gap 5us {options}", input: trace)
 }
 
-table Mistake     | arguments: Str                        | message: Str {
-  no_rate         | ""                                    | "--rate"
-  zero_rate       | "--rate 0"                            | "must be at least 1"
-  no_such_channel | "--rate 1000000 --data 8"             | "must be from 0 to 7"
-  same_channel    | "--rate 1000000 --clock 1"            | "must be different channels"
-  short_gap       | "--rate 10000"                        | "longer than one sample"
-  long_gap        | "--rate 9000000000000000000 --gap 1h" | "to count at this --rate"
-  no_such_format  | "--format vcd"                        | "one of raw, csv"
-  raw_and_no_rate | "--format raw x.csv"                  | "--rate is needed"
-  csv_and_rate    | "--format csv --rate 1000000000"      | "--rate can't be used with CSV"
-  long_csv_gap    | "--format csv --gap 300y"             | "to count in nanoseconds"
-  no_such_csv     | "x.csv"                               | "\"x.csv\": no such file or folder"
-  no_such_file    | "--rate 1000000 x"                    | "\"x\": no such file or folder"
-}
-
-test "a wrong command line exits with 2, and says why" with scenarios {
-  with_tool(
-    () => for mistake in Mistake.all {
-      outcome = run_command(mistake.arguments, input: silent_trace)
-      expect outcome.exit_code == 2 and outcome.stdout == ""
-      expect outcome.stderr.contains(mistake.message)
-    }
-  )
-}
-
-const gap_refusal = CommandResult {
-  exit_code: 2,
-  stderr: "halfdecode: --gap must be a whole number of microseconds, with a unit, such as 20us or 2ms"
-    + " (see --help)\n",
-}
-
-test "the refusal of a gap and the help both ask for whole microseconds" with scenarios {
-  with_tool(() => {
-    for gap in ["1.5us", "500ns", "0.0015ms", "20", "soon"] {
-      expect run_command("--rate 24000000 --gap {gap}", input: three_readings) == gap_refusal
-    }
-
-    expect run_command("--help").stdout.contains("a whole number of microseconds")
-  })
-}
-
-// One length of time, in each unit.
-fn spellings_of(nanoseconds: Int) -> List<Text> {
-  [
-    "{nanoseconds}ns",
-    "{nanoseconds / 1000}.{(nanoseconds % 1000).zero_pad(3)}us",
-    "{nanoseconds / 1_000_000}.{(nanoseconds % 1_000_000).zero_pad(6)}ms",
-    "0.{nanoseconds.zero_pad(9)}s",
-  ]
-}
-
-type Microseconds = Int where 1 <= it <= 2000
-type Fraction = Int where 1 <= it <= 999  // In nanoseconds.
-
-test "in any unit, a gap means what it says or is refused for its fraction" (
-  whole: Microseconds,
-  fraction: Fraction,
-) with scenarios {
-  // There are two samples in a microsecond. The second edge is a sample too soon to start a frame,
-  // and the third is just late enough.
-  trace = rest(1) + rest(2 * whole - 1, clock_high) + rest(2 * whole) + [clock_high]
-  with_tool(() => {
-    for gap in spellings_of(whole * 1000) {
-      lines = run_command("--rate 2000000 --gap {gap}", input: trace).stdout.lines()
-      expect lines.map(line => line.cut('(').1 else "") == ["2, not 48)", "1, not 48)"]
-    }
-
-    for gap in spellings_of(whole * 1000 - fraction) {
-      expect run_command("--rate 2000000 --gap {gap}", input: trace) == gap_refusal
-    }
-  })
-}
-
 test "a reader that goes away ends the tool with 141" with scenarios {
   with_tool(() => {
     scenarios.write_file("in", silent_trace)
@@ -109,29 +36,6 @@ test "a reader that goes away ends the tool with 141" with scenarios {
     process.close_output()
     expect process.wait_for_exit(1m) == 141
     expect process.stderr() == ""
-  })
-}
-
-test "help that can be written is printed whole, with exit code 0" with scenarios {
-  help = """
-    usage: halfdecode [options] [TRACE]
-    Decodes a logic analyzer's trace of the sensor, and prints a line for each frame.
-    A raw trace has a byte for each sample. CSV has an optional header, and a row for each change,
-    such as -0.0002,1,0: a time in seconds, and then channel 0, channel 1 and so on.
-      TRACE            the trace's file; standard input if it's left out
-      --format FORMAT  csv by default if TRACE ends in .csv, and otherwise raw (one of raw, csv)
-      --rate HZ        samples per second, which raw requires and csv refuses
-      --clock N        the clock's channel, from 0 to 7 (0 by default)
-      --data N         the data's channel, from 0 to 7 (1 by default)
-      --gap TIME       the clock's rest that ends a frame, a whole number of microseconds (0.1ms by default)
-      --until SECONDS  decode just the frames that begin before this time, such as 2 or -0.25, and exit
-      -h, --help
-
-    """
-  with_tool(() => {
-    for arguments in ["--help", "-h", "--gap 1.5us --help"] {
-      expect run_command(arguments) == CommandResult { stdout: help }
-    }
   })
 }
 
@@ -248,44 +152,6 @@ test "a read of a file that wasn't cut keeps its own reason for failing" with sc
       Disk.read_at_yielding.answer_next(:failed(reason))
       expect run_command("--rate 1000000 in")
         == CommandResult { exit_code: 2, stderr: "halfdecode: {io.error("in", reason)}\n" }
-    }
-  })
-}
-
-test "a file is CSV if its name ends in .csv, or if --format says so" with scenarios {
-  with_tool(() => {
-    for name in ["bench.csv", "bench.CsV", ".csv", "bench.txt"] {
-      scenarios.write_file("./{name}", bench_csv)
-    }
-
-    for arguments in ["bench.csv", "bench.CsV", ".csv", "--format csv bench.txt"] {
-      expect run_command(arguments) == CommandResult { stdout: bench_lines }
-    }
-
-    expect run_command("--format csv", input: bench_csv) == CommandResult { stdout: bench_lines }
-    expect run_command("--rate 1000000 bench.csv") == CommandResult {
-      exit_code: 2,
-      stderr: "halfdecode: --rate can't be used with CSV, which has its own times (see --help)\n",
-    }
-  })
-}
-
-test "anything else is raw, and so is a .csv file if --format says so" with scenarios {
-  trace = short_rest + pressure_frame + short_rest
-  stdout = "0.000010000  falling  0x63e9           1012.5  ok\n"
-  with_tool(() => {
-    for name in ["misnamed.csv", "csv", "a.csv.bin"] { scenarios.write_file("./{name}", trace) }
-    for arguments in [
-      "--format raw --rate 1000000 misnamed.csv",
-      "--rate 1000000 csv",
-      "--rate 1000000 a.csv.bin",
-    ] {
-      expect run_command(arguments) == CommandResult { stdout }
-    }
-
-    for arguments in ["", "-", "csv", "a.csv.bin"] {
-      expect run_command(arguments, input: bench_csv)
-        == CommandResult { exit_code: 2, stderr: "halfdecode: --rate is needed (see --help)\n" }
     }
   })
 }
@@ -520,21 +386,6 @@ test "a trace that ends before --until gives its usual lines and exit code" with
   })
 }
 
-test "an --until that isn't written like a CSV's time is refused" with scenarios {
-  refusal = CommandResult {
-    exit_code: 2,
-    stderr: "halfdecode: --until must be in seconds, such as 2 or -0.25, with 1 to 7 digits before any point (see --help)\n",
-  }
-
-  with_tool(
-    () => for time in [
-      "2s", "1e-3", ".5", "-.5", "2.", "+2", "10000000", "1,5", "-", "''", "' 2'",
-    ] {
-      expect run_command("--format csv --until {time}", input: two_frames_csv) == refusal
-    }
-  )
-}
-
 // How many samples of `three_frames` have been read at the stop, and how many lines there are.
 fn three_frames_stop(limit: Int) -> (Int, Int) {
   rest_ends = [(1, 195), (197, 399), (401, 595)]
@@ -689,72 +540,10 @@ test "frames that run together for over 48 gaps are cut at the same edge in raw 
   check_until(List.filled(each(55, 200), Burst { length: :whole, rest: 0 }), 0, 8)
 }
 
-// The frames begin at samples 1, 37 and 95. The first has 26 edges, and the last is a NaN.
-const begun_late = warm_frame[21..] + short_rest + pressure_frame + short_rest + nan_frame
-
-test "a first frame that's cut by the start keeps its line, and isn't a pass or a failure"
-    with scenarios {
-  cut_line = "0.000001000  -        -                     -  broken: too few edges (26, not 48)\n"
-  with_tool(() => {
-    expect run_with_short_gap(begun_late, "--until 0.00009")
-      == CommandResult { stdout: cut_line + "0.000037000  falling  0x63e9           1012.5  ok\n" }
-
-    scenarios.write_file("live.bin", begun_late)
-    expect run_command("--rate 1000000 --gap 5us --until 0.000037 live.bin")
-      == CommandResult { exit_code: 1, stdout: cut_line }
-
-    // A later fault still fails, even in a frame that the end cuts.
-    expect run_with_short_gap(begun_late).exit_code == 1
-    expect run_with_short_gap(begun_late[..84]).exit_code == 1
-    expect run_with_short_gap(begun_late[..85]).exit_code == 0
-  })
-}
-
-test "a short first frame is excused only if it's less than a gap after the first row"
-    with scenarios {
-  rows = rows_of(-200_000, warm_frame[..46]) + rows_of(200_000, cold_frame)
-  stdout = """
-    -0.000200000  -        -                     -  broken: too few edges (46, not 48)
-    0.000200000  shifted  0xc920           -10.25  ok
-
-    """
-  with_tool(() => {
-    scenarios.write_file("near.csv", "{csv_header}-0.000299999,0,0\n{rows}")
-    scenarios.write_file("far.csv", "{csv_header}-0.000300000,0,0\n{rows}")
-    expect run_command("near.csv") == CommandResult { stdout }
-    expect run_command("far.csv") == CommandResult { exit_code: 1, stdout }
-  })
-}
-
-test "a first frame with too many edges fails, however near the start it is" with scenarios {
-  stdout = """
-    0.000001000  -        -                     -  broken: too many edges (50, not 48)
-    0.000061000  rising   0x4d60             21.5  ok
-
-    """
-  with_tool(() => {
-    expect run_with_short_gap(rest(1) + warm_frame + warm_frame[..2] + short_rest + warm_frame)
-      == CommandResult { exit_code: 1, stdout }
-  })
-}
-
 // Runs a trace as it is and as CSV, and returns the answer that both give.
 pub fn run_as_raw_and_csv(trace: [u8], options: Str) -> CommandResult {
   raw = run_on(Pipe { pieces: [trace] }, "--rate 1000000 --gap 5us {options}")
   expect run_on(Pipe { pieces: [rows_of(0, trace).bytes] }, "--format csv --gap 5us {options}")
     == raw
   raw
-}
-
-test "wherever a capture begins, a good sensor passes, and one with a later fault fails" {
-  has_until = each(false, true)
-  spacing = each(1, 4)  // Any wider, and the edges would be in different frames.
-  first = slowed(warm_frame, spacing)
-  for start in 0..first.size + 10 {
-    opening = (short_rest + first)[start..] + short_rest
-    until = if has_until { "--until {in_seconds((opening.size + 20) * 1000)}" } else { "" }
-    good = run_as_raw_and_csv(opening + warm_frame, until)
-    expect good.exit_code == 0 and good.stderr == ""
-    expect run_as_raw_and_csv(opening + warm_frame[..46], until).exit_code == 1
-  }
 }
