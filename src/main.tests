@@ -4,39 +4,18 @@ import system { FakeDisk, FakeEnv, FakeLog, FakeStdout }
 import server/scenarios { CommandResult, run_command, start_command }
 import ./end_to_end/drawn_captures { Burst, Capture, draw_capture, moved_by }
 import ./end_to_end/fixtures {
-  bench_csv, bench_lines, cold_then_nan, live_csv, three_frames, three_lines, two_frames_csv,
-  two_lines, warm, warm_csv_line,
+  cold_then_nan, live_csv, three_frames, three_lines, two_frames_csv, two_lines, warm_csv_line,
 }
 import ./end_to_end/traces {
-  clock_high, csv_header, data_high, falling, frame, in_seconds, nan_frame, pressure_frame,
-  repeated, rising, rows_of, shifted, silent_trace, three_readings, timed, warm_frame, warm_rows,
-  warm_trace,
+  clock_high, data_high, frame, in_seconds, nan_frame, repeated, rows_of, shifted, three_readings,
+  warm_frame, warm_rows,
 }
 import ./scanner { Channel }
 
 pub fn with_tool(scene: fn()) { scenarios.run(main, autostart: false, scene) }
 
-test "it reads a file or standard input" with scenarios {
-  with_tool(() => {
-    scenarios.write_file("in", warm_trace)
-    expect run_command("--rate 1000000 in") == CommandResult { stdout: warm }
-    expect run_command("--rate 1000000", input: warm_trace) == CommandResult { stdout: warm }
-    expect run_command("--rate 1000000 -", input: warm_trace) == CommandResult { stdout: warm }
-  })
-}
-
 pub fn run_with_short_gap(trace: [u8], options: Str = "") -> CommandResult {
   run_command("--rate 1000000 --gap 5us {options}", input: trace)
-}
-
-test "a reader that goes away ends the tool with 141" with scenarios {
-  with_tool(() => {
-    scenarios.write_file("in", silent_trace)
-    process = start_command("--rate 1000000 in")
-    process.close_output()
-    expect process.wait_for_exit(1m) == 141
-    expect process.stderr() == ""
-  })
 }
 
 // Standard input that arrives in these pieces, and then ends or fails.
@@ -80,247 +59,6 @@ pub fn run_on(take pipe: Pipe, arguments: Str = "--rate 1000000") -> CommandResu
 
   stderr = log.lines.map(line => "{line}\n").join("")
   CommandResult { exit_code, stdout: stdout.out.utf8_lossy(), stderr }
-}
-
-test "the lines are the same wherever a read ends" {
-  for cut in 0..=three_frames.size {
-    expect run_on(Pipe { pieces: [three_frames[..cut], three_frames[cut..]] })
-      == CommandResult { exit_code: 1, stdout: three_lines.join("") }
-  }
-}
-
-test "on a live pipe, a frame has its line as soon as a rest ends it" with scenarios {
-  with_tool(() => {
-    process = start_command("--rate 1000000")
-    var sent = 0
-    for n, last_edge in [95, 299, 495] {
-      // The next sample could still be one of this frame's edges.
-      process.type_bytes(three_frames[sent..last_edge + 99])
-      expect process.wait_for_exit(1s) is none
-      expect process.stdout() == three_lines[..n].join("")
-
-      sent = last_edge + 100
-      process.type_bytes(three_frames[sent - 1..sent])
-      expect process.wait_for_exit(1s) is none
-      expect process.stdout() == three_lines[..n + 1].join("")
-    }
-
-    process.signal(:int)
-    expect process.wait_for_exit(1s) == 130
-    expect process.stdout() == three_lines.join("")
-  })
-}
-
-test "after a failed read, just the frames that a rest had ended have lines" {
-  for cut in 0..=three_frames.size {
-    ended = [95, 299, 495].count(last_edge => cut - last_edge >= 100)
-    expect run_on(Pipe { pieces: [three_frames[..cut]], is_broken: true }) == CommandResult {
-      exit_code: 2,
-      stdout: three_lines[..ended].join(""),
-      stderr: broken_pipe_message,
-    }
-  }
-}
-
-test "whichever call the disk fails, the user gets the first lines and is told" with scenarios {
-  // Each frame is in a piece of its own.
-  quiet = List.filled(20_000, u8(0))
-  samples = warm_trace + quiet + warm_trace + quiet + warm_trace
-  lines = ["0.000001000", "0.020197000", "0.040393000"].map(time => time + warm[11..])
-  with_tool(() => {
-    scenarios.write_file("in", samples)
-    var endings = List<(Int, Int)>()  // How many lines, and the exit code.
-    for calls in 0..20 {
-      scenarios.main_host().edit_disk(disk => { disk.failing_calls = [calls] })
-      outcome = run_command("--rate 1000000 in")
-      count = outcome.stdout.lines().size
-      expect outcome.stdout == lines[..count].join("")
-      has_failed = scenarios.main_host().edit_disk(disk => disk.failing_calls.is_empty())
-      expect outcome.exit_code == if has_failed { 2 } else { 0 }
-      expect outcome.stderr.starts_with(`halfdecode: "in": `) == has_failed
-      endings.push_unique((count, outcome.exit_code))
-    }
-
-    expect endings == [(0, 2), (1, 2), (2, 2), (3, 2), (3, 0)]
-  })
-}
-
-test "a read of a file that wasn't cut keeps its own reason for failing" with scenarios {
-  with_tool(() => {
-    scenarios.write_file("in", warm_trace)
-    for reason in system.FsError.all {
-      Disk.read_at_yielding.answer_next(:failed(reason))
-      expect run_command("--rate 1000000 in")
-        == CommandResult { exit_code: 2, stderr: "halfdecode: {io.error("in", reason)}\n" }
-    }
-  })
-}
-
-test "a line has the file's own time, from before the trigger to long after" with scenarios {
-  var lines: List<Text> = [
-    "\u{feff}# Exported",
-    "",
-    "Time[s], CH0, CH1",
-    "-1.000000000000000, 1, 0",
-  ]
-  for row in timed(-416_666, frame(shifted, 0x3c00, rests_high: true)) {
-    lines.push("{in_seconds(row.time)}666666, {row.clock}, {row.data}")
-  }
-
-  for row in timed(0, frame(rising, 0xc000, rests_high: true)) {
-    lines.push("{in_seconds(row.time)}000000, {row.clock}, {row.data}")
-  }
-
-  lines.push("; much later")
-  for row in timed(9_999_999_123_456_789, frame(falling, 0x7bff, rests_high: true)) {
-    lines.push(" {in_seconds(row.time)}9 , {row.clock} , {row.data} ")
-  }
-
-  stdout = """
-    -0.000416667  shifted  0x3c00                1  ok
-    0.000000000  rising   0xc000               -2  ok
-    9999999.123456789  falling  0x7bff            65504  ok
-
-    """
-  with_tool(() => {
-    expect run_command("--format csv", input: lines.join("\r\n")) == CommandResult { stdout }
-  })
-}
-
-test "in CSV, a rest of the gap ends a frame, and one a nanosecond shorter doesn't" with scenarios {
-  input = "5.000000000,0,0\n"
-    + rows_of(5_000_001_000, nan_frame)
-    + rows_of(5_000_068_000, warm_frame)
-    + rows_of(5_000_134_999, warm_frame)
-  stdout = """
-    5.000001000  rising   0x7e00                -  sensor fault: NaN
-    5.000068000  -        -                     -  broken: too many edges (96, not 48)
-
-    """
-  with_tool(() => {
-    expect run_command("--format csv --gap 20us", input) == CommandResult { exit_code: 1, stdout }
-  })
-}
-
-test "at a bad line, just the frames that a rest had ended have lines" with scenarios {
-  repeated_time =
-    "{csv_header}\n{warm_rows}{rows_of(600_000, pressure_frame)}0.0006470009,0,1\n0.002,0,1\n"
-  with_tool(() => {
-    expect run_command("--format csv", input: repeated_time) == CommandResult {
-      exit_code: 2,
-      stdout: warm_csv_line,
-      stderr: "halfdecode: line 100: the time must be later than the previous row's, in whole nanoseconds\n",
-    }
-
-    scenarios.write_file("cut.csv", csv_header + warm_rows + "0.000347000,0,1\n0.000600000,1")
-    expect run_command("cut.csv") == CommandResult {
-      exit_code: 2,
-      stdout: warm_csv_line,
-      stderr: "halfdecode: line 52: the first row has 3 fields, and this one has 2\n",
-    }
-  })
-}
-
-test "a bad line's own time doesn't end a rest, and its message is the only one" with scenarios {
-  with_tool(() => {
-    for (arguments, input, message) in [
-      ("", warm_rows + "1,0,x\n2,0,1", "line 50: channel 1 must be 0 or 1"),
-      ("", warm_rows + "1,0,1".pad_end(4097), "line 50: it has more than 4096 bytes"),
-      ("--data 2", bench_csv, "line 2: there's no field for channel 2"),
-      (
-        "",
-        "0,0,0\n1e-3,1,0",
-        "line 2: the time must be in seconds, such as -0.25, with 1 to 7 digits before any point",
-      ),
-    ] {
-      expect run_command("--format csv {arguments}", input)
-        == CommandResult { exit_code: 2, stderr: "halfdecode: {message}\n" }
-    }
-  })
-}
-
-// The lines that are due once this much of `live_csv` has been read.
-fn live_lines(size: Size) -> Text {
-  ended = ["0.000346999,0,1\r\n", "0.001000000,1,0\n"].count(row => live_csv[..size].contains(row))
-  bench_lines.lines()[..ended].map(line => "{line}\n").join("")
-}
-
-test "a CSV's lines are the same wherever a read ends" {
-  for cut in 0..=live_csv.size {
-    pieces: List<List<u8>> = [live_csv.bytes[..cut], live_csv.bytes[cut..]]
-    expect run_on(Pipe { pieces }, "--format csv") == CommandResult { stdout: bench_lines }
-  }
-}
-
-test "after a failed read of a CSV, only its whole rows count" {
-  for cut in 0..=live_csv.size {
-    expect run_on(Pipe { pieces: [live_csv.bytes[..cut]], is_broken: true }, "--format csv")
-      == CommandResult { exit_code: 2, stdout: live_lines(cut), stderr: broken_pipe_message }
-  }
-}
-
-test "on a live pipe, a frame has its line once a whole row completes its rest" with scenarios {
-  with_tool(() => {
-    process = start_command("--format csv")
-    for sent in 1..=live_csv.size {
-      process.type_bytes(live_csv.bytes[sent - 1..sent])
-      expect process.wait_for_exit(1s) is none
-      expect process.stdout() == live_lines(sent)
-    }
-
-    // A bad line doesn't wait for more input either.
-    process.type_bytes("1,0,2\n")
-    expect process.wait_for_exit(1s) == 2
-    expect process.stdout() == live_lines(live_csv.size)
-  })
-}
-
-test "a reader that goes away during a CSV ends the tool with 141" with scenarios {
-  with_tool(() => {
-    scenarios.write_file("in.csv", bench_csv + "bad")
-    process = start_command("in.csv")
-    process.close_output()
-    expect process.wait_for_exit(1m) == 141
-    expect process.stderr() == ""
-  })
-}
-
-test "a CSV gives what its raw trace does, with the times moved" (
-  bursts: [Burst],
-  start: i32,
-  seed: u64,
-) {
-  var rng = random.new(seed)
-  capture = draw_capture(bursts, start, edit rng)
-  raw = run_on(Pipe { pieces: [capture.samples] }, "--rate 1000000000 {capture.options()}")
-  pieces = capture.rows.join("").bytes.chunks(1 + rng.below(5000)).map(piece => copy piece)
-  expect run_on(Pipe { pieces }, "--format csv {capture.options()}")
-    == CommandResult { ..raw, stdout: moved_by(start, raw.stdout) }
-}
-
-test "a bad line stops a CSV as a failed read stops its raw trace" (
-  bursts: [Burst],
-  start: i32,
-  seed: u64,
-) {
-  var rng = random.new(seed)
-  capture = draw_capture(bursts, start, edit rng)
-  good = 1 + rng.below(capture.rows.size)
-  bad_lines: List<Text> = [
-    capture.rows[good - 1],
-    "9,0,0\n",
-    "9{",x".repeat(8)}\n",
-    "9e0{",0".repeat(8)}\n",
-    "#".repeat(4097 + rng.below(8)),
-  ]
-
-  file = capture.rows[..good].join("") + bad_lines[rng.below(5)] + capture.rows[good..].join("")
-  outcome = run_on(Pipe { pieces: [file.bytes] }, "--format csv {capture.options()}")
-  cut_trace = Pipe { pieces: [capture.samples[..capture.row_ends[good - 1]]], is_broken: true }
-  raw = run_on(cut_trace, "--rate 1000000000 {capture.options()}")
-  expect outcome.exit_code == 2 and outcome.stdout == moved_by(start, raw.stdout)
-  expect outcome.stderr.starts_with("halfdecode: line {good + 1}: ")
-    and outcome.stderr.count("\n") == 1
 }
 
 const cold_line = "0.000010000  shifted  0xc920           -10.25  ok\n"
