@@ -6,6 +6,7 @@ import ./end_to_end/traces { rows_of }
 
 pub fn with_tool(scene: fn()) { scenarios.run(main, autostart: false, scene) }
 
+// Call this inside `with_tool`. It's for traces whose frames are a `short_rest` apart.
 pub fn run_with_short_gap(trace: [u8], options: Str = "") -> CommandResult {
   run_command("--rate 1000000 --gap 5us {options}", input: trace)
 }

@@ -78,8 +78,11 @@ test "at a bad line, just the frames that a rest had ended have lines" with scen
       stderr: "halfdecode: line 100: the time must be later than the previous row's, in whole nanoseconds\n",
     }
 
-    scenarios.write_file("cut.csv", csv_header + warm_rows + "0.000347000,0,1\n0.000600000,1")
-    expect run_command("cut.csv") == CommandResult {
+    scenarios.write_file(
+      "unfinished.csv",
+      csv_header + warm_rows + "0.000347000,0,1\n0.000600000,1",
+    )
+    expect run_command("unfinished.csv") == CommandResult {
       exit_code: 2,
       stdout: warm_csv_line,
       stderr: "halfdecode: line 52: the first row has 3 fields, and this one has 2\n",
@@ -123,8 +126,8 @@ test "a bad line stops a CSV as a failed read stops its raw trace" (
 
   file = capture.rows[..good].join("") + bad_lines[rng.below(5)] + capture.rows[good..].join("")
   outcome = run_on(Pipe { pieces: [file.bytes] }, "--format csv {capture.options()}")
-  cut_trace = Pipe { pieces: [capture.samples[..capture.row_ends[good - 1]]], is_broken: true }
-  raw = run_on(cut_trace, "--rate 1000000000 {capture.options()}")
+  failing_trace = Pipe { pieces: [capture.samples[..capture.row_ends[good - 1]]], is_broken: true }
+  raw = run_on(failing_trace, "--rate 1000000000 {capture.options()}")
   expect outcome.exit_code == 2 and outcome.stdout == moved_by(start, raw.stdout)
   expect outcome.stderr.starts_with("halfdecode: line {good + 1}: ")
     and outcome.stderr.count("\n") == 1

@@ -56,8 +56,8 @@ test "a change of the data in any one sample is seen, wherever a read ends" {
   for at in 0..silent_trace.size {
     var samples = silent_trace
     samples[at] |= data_high
-    for cut in [0, at, at + 1] {
-      expect run_on(Pipe { pieces: [samples[..cut], samples[cut..]] }).stderr == ""
+    for split in [0, at, at + 1] {
+      expect run_on(Pipe { pieces: [samples[..split], samples[split..]] }).stderr == ""
     }
   }
 }

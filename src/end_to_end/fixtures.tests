@@ -4,7 +4,8 @@ import ./traces {
   short_rest, slow_trace, steady_warm_frame, warm_rows, warm_trace,
 }
 
-pub const warm = "0.000001000  rising   0x4d60             21.5  ok\n"
+// The line for `warm_trace`.
+pub const warm_line = "0.000001000  rising   0x4d60             21.5  ok\n"
 
 pub fn zero_line(time: Str) -> Text { "{time}  rising   0x0000                0  ok\n" }
 
@@ -14,11 +15,12 @@ pub const three_frames = warm_trace
   + slow_trace(frame(rising, 0x7e00, :same_bit))
 
 pub const three_lines: List<Text> = [
-  warm,
+  warm_line,
   "0.000197000  -        -                     -  broken: too many edges (52, not 48)\n",
   "0.000401000  rising   0x7e00                -  sensor fault: NaN\n",
 ]
 
+// The line for `warm_rows`.
 pub const warm_csv_line = "0.000200000  rising   0x4d60             21.5  ok\n"
 
 pub const bench_csv = csv_header

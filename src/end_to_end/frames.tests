@@ -4,7 +4,7 @@ import server/scenarios { CommandResult, run_command }
 import ../main { with_tool }
 import ../value_model { value_text }
 import ./drawn_captures { Burst }
-import ./fixtures { warm }
+import ./fixtures { warm_line }
 import ./traces {
   empty_pulses, falling, frame, shifted, silent_frame, slow_trace, unknown_mode, warm_trace,
 }
@@ -33,7 +33,7 @@ test "the channels can be chosen" with scenarios {
   samples = warm_trace.map(sample => (sample & 1) * 128 + (sample & 2) * 4 + 0b0101_0011)
   with_tool(() => {
     expect run_command("--rate 1000000 --clock 7 --data 3", input: samples)
-      == CommandResult { stdout: warm }
+      == CommandResult { stdout: warm_line }
   })
 }
 
@@ -41,7 +41,7 @@ test "frames that are closer than the gap run together" with scenarios {
   samples = warm_trace + warm_trace  // Their edges are 102 samples apart.
   with_tool(() => {
     expect run_command("--rate 1000000 --gap 102us", input: samples).stdout
-      == warm + "0.000197000  rising   0x4d60             21.5  ok\n"
+      == warm_line + "0.000197000  rising   0x4d60             21.5  ok\n"
     expect run_command("--rate 1000000 --gap 103us", input: samples).stdout
       == "0.000001000  -        -                     -  broken: too many edges (96, not 48)\n"
   })
@@ -56,7 +56,8 @@ test "a capture that starts or stops inside a frame breaks that frame" with scen
     ]
 
     // With all of its edges, it's whole, even with no rest before or after it.
-    expect run_command("--rate 1000000", input: samples[..96]) == CommandResult { stdout: warm }
+    expect run_command("--rate 1000000", input: samples[..96])
+      == CommandResult { stdout: warm_line }
   })
 }
 

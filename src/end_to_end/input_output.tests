@@ -3,28 +3,28 @@ import io
 import system
 import server/scenarios { CommandResult, run_command, start_command }
 import ../main { Pipe, broken_pipe_message, run_on, with_tool }
-import ./fixtures { bench_csv, bench_lines, live_csv, three_frames, three_lines, warm }
+import ./fixtures { bench_csv, bench_lines, live_csv, three_frames, three_lines, warm_line }
 import ./traces { silent_trace, warm_trace }
 
 test "it reads a file or standard input" with scenarios {
   with_tool(() => {
     scenarios.write_file("in", warm_trace)
-    expect run_command("--rate 1000000 in") == CommandResult { stdout: warm }
-    expect run_command("--rate 1000000", input: warm_trace) == CommandResult { stdout: warm }
-    expect run_command("--rate 1000000 -", input: warm_trace) == CommandResult { stdout: warm }
+    expect run_command("--rate 1000000 in") == CommandResult { stdout: warm_line }
+    expect run_command("--rate 1000000", input: warm_trace) == CommandResult { stdout: warm_line }
+    expect run_command("--rate 1000000 -", input: warm_trace) == CommandResult { stdout: warm_line }
   })
 }
 
 test "the lines are the same wherever a read ends" {
-  for cut in 0..=three_frames.size {
-    expect run_on(Pipe { pieces: [three_frames[..cut], three_frames[cut..]] })
+  for split in 0..=three_frames.size {
+    expect run_on(Pipe { pieces: [three_frames[..split], three_frames[split..]] })
       == CommandResult { exit_code: 1, stdout: three_lines.join("") }
   }
 }
 
 test "a CSV's lines are the same wherever a read ends" {
-  for cut in 0..=live_csv.size {
-    pieces: List<List<u8>> = [live_csv.bytes[..cut], live_csv.bytes[cut..]]
+  for split in 0..=live_csv.size {
+    pieces: List<List<u8>> = [live_csv.bytes[..split], live_csv.bytes[split..]]
     expect run_on(Pipe { pieces }, "--format csv") == CommandResult { stdout: bench_lines }
   }
 }
@@ -74,9 +74,9 @@ test "on a live pipe, a frame has its line once a whole row completes its rest" 
 }
 
 test "after a failed read, just the frames that a rest had ended have lines" {
-  for cut in 0..=three_frames.size {
-    ended = [95, 299, 495].count(last_edge => cut - last_edge >= 100)
-    expect run_on(Pipe { pieces: [three_frames[..cut]], is_broken: true }) == CommandResult {
+  for split in 0..=three_frames.size {
+    ended = [95, 299, 495].count(last_edge => split - last_edge >= 100)
+    expect run_on(Pipe { pieces: [three_frames[..split]], is_broken: true }) == CommandResult {
       exit_code: 2,
       stdout: three_lines[..ended].join(""),
       stderr: broken_pipe_message,
@@ -85,9 +85,9 @@ test "after a failed read, just the frames that a rest had ended have lines" {
 }
 
 test "after a failed read of a CSV, only its whole rows count" {
-  for cut in 0..=live_csv.size {
-    expect run_on(Pipe { pieces: [live_csv.bytes[..cut]], is_broken: true }, "--format csv")
-      == CommandResult { exit_code: 2, stdout: live_lines(cut), stderr: broken_pipe_message }
+  for split in 0..=live_csv.size {
+    expect run_on(Pipe { pieces: [live_csv.bytes[..split]], is_broken: true }, "--format csv")
+      == CommandResult { exit_code: 2, stdout: live_lines(split), stderr: broken_pipe_message }
   }
 }
 
@@ -95,7 +95,7 @@ test "whichever call the disk fails, the user gets the first lines and is told" 
   // Each frame is in a piece of its own.
   quiet = List.filled(20_000, u8(0))
   samples = warm_trace + quiet + warm_trace + quiet + warm_trace
-  lines = ["0.000001000", "0.020197000", "0.040393000"].map(time => time + warm[11..])
+  lines = ["0.000001000", "0.020197000", "0.040393000"].map(time => time + warm_line[11..])
   with_tool(() => {
     scenarios.write_file("in", samples)
     var endings = List<(Int, Int)>()  // How many lines, and the exit code.
@@ -114,7 +114,7 @@ test "whichever call the disk fails, the user gets the first lines and is told" 
   })
 }
 
-test "a read of a file that wasn't cut keeps its own reason for failing" with scenarios {
+test "a read of a file that didn't shrink keeps its own reason for failing" with scenarios {
   with_tool(() => {
     scenarios.write_file("in", warm_trace)
     for reason in system.FsError.all {

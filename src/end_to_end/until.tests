@@ -225,6 +225,6 @@ test "--until keeps just the earlier lines, for raw and CSV, however the bytes a
   check_until(bursts, start, seed)
 }
 
-test "frames that run together for over 48 gaps are cut at the same edge in raw and CSV" {
+test "frames that run together for over 48 gaps end at the same edge in raw and CSV" {
   check_until(List.filled(each(55, 200), Burst { length: :whole, rest: 0 }), 0, 8)
 }
