@@ -108,6 +108,20 @@ test "a bad line's own time doesn't end a rest, and its message is the only one"
   })
 }
 
+test "a line of 4,096 bytes may have a byte order mark and a CR too, and a longer one is bad"
+    with scenarios {
+  longest = "\u{feff}" + "# Exported".pad_end(4096) + "\r\n"
+  too_long = "0.001,0,0".pad_end(4097) + "\n"
+  with_tool(() => {
+    scenarios.write_file("long.csv", "{longest}{csv_header}{warm_rows}0.000500000,0,1\n{too_long}")
+    expect run_command("long.csv") == CommandResult {
+      exit_code: 2,
+      stdout: warm_csv_line,
+      stderr: "halfdecode: line 53: it has more than 4096 bytes\n",
+    }
+  })
+}
+
 test "a bad line stops a CSV as a failed read stops its raw trace" (
   bursts: [Burst],
   start: i32,

@@ -27,6 +27,19 @@ test "a first frame that's cut by the start keeps its line, and isn't a pass or 
   })
 }
 
+test "a last frame that's short isn't excused along with the first" with scenarios {
+  trace = warm_frame[21..] + short_rest + pressure_frame + short_rest + warm_frame[..30]
+  stdout = """
+    0.000001000  -        -                     -  broken: too few edges (26, not 48)
+    0.000037000  falling  0x63e9           1012.5  ok
+    0.000095000  -        -                     -  broken: too few edges (30, not 48)
+
+    """
+  with_tool(() => {
+    expect run_with_short_gap(trace) == CommandResult { exit_code: 1, stdout }
+  })
+}
+
 test "a short first frame is excused only if it's less than a gap after the first row"
     with scenarios {
   rows = rows_of(-200_000, warm_frame[..46]) + rows_of(200_000, cold_frame)

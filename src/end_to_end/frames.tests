@@ -1,12 +1,13 @@
 // Which line each frame gets.
 import random
 import server/scenarios { CommandResult, run_command }
-import ../main { with_tool }
+import ../main { run_with_short_gap, with_tool }
 import ../value_model { value_text }
 import ./drawn_captures { Burst }
 import ./fixtures { warm_line }
 import ./traces {
-  empty_pulses, falling, frame, shifted, silent_frame, slow_trace, unknown_mode, warm_trace,
+  clock_high, empty_pulses, falling, frame, rest, rising, shifted, short_rest, silent_frame,
+  slow_trace, unknown_mode, warm_frame, warm_trace,
 }
 
 test "a fault makes the exit code 1, and the frames after it are still decoded" with scenarios {
@@ -34,6 +35,54 @@ test "the channels can be chosen" with scenarios {
   with_tool(() => {
     expect run_command("--rate 1000000 --clock 7 --data 3", input: samples)
       == CommandResult { stdout: warm_line }
+  })
+}
+
+test "the clock may rest high, and the status byte's upper bits are ignored" with scenarios {
+  trace = rest(25, clock_high)
+    + frame(0b1111_1100 + rising, 0x4d60, rests_high: true)
+    + rest(30, clock_high)
+    + frame(0b1000_0000 + falling, 0x63e9, rests_high: true)
+    + rest(30, clock_high)
+    + frame(0b0111_1100 + shifted, 0xc920, rests_high: true)
+  stdout = """
+    0.000001041  rising   0x4d60             21.5  ok
+    0.000004291  falling  0x63e9           1012.5  ok
+    0.000007541  shifted  0xc920           -10.25  ok
+
+    """
+  with_tool(() => {
+    scenarios.write_file("high.bin", trace.map(sample => ((sample & 1) << 3) | (sample >> 1)))
+    expect run_command("--rate 24000000 --gap 1us --clock 3 --data 0 high.bin")
+      == CommandResult { stdout }
+  })
+}
+
+test "infinities, a negative zero and tiny values are all ok" with scenarios {
+  words = [0x7c00, 0xfc00, 0x8000, 0x0001, 0x2e66, 0x8012]
+  trace = words.flat_map(word => short_rest + frame(rising, word))
+  stdout = """
+    0.000010000  rising   0x7c00         Infinity  ok
+    0.000068000  rising   0xfc00        -Infinity  ok
+    0.000126000  rising   0x8000                0  ok
+    0.000184000  rising   0x0001     5.9604645e-8  ok
+    0.000242000  rising   0x2e66      0.099975586  ok
+    0.000300000  rising   0x8012  -0.0000010728836  ok
+
+    """
+  with_tool(() => { expect run_with_short_gap(trace) == CommandResult { stdout } })
+}
+
+test "the gap is rounded up to whole samples" with scenarios {
+  // It's 6.25 samples. The first frame's last edge is 7 before the next, and the second's is 6.
+  input = short_rest + warm_frame + rest(6) + warm_frame + rest(5) + warm_frame
+  stdout = """
+    0.000003200  rising   0x4d60             21.5  ok
+    0.000020480  -        -                     -  broken: too many edges (96, not 48)
+
+    """
+  with_tool(() => {
+    expect run_command("--rate 3125000 --gap 2us", input) == CommandResult { exit_code: 1, stdout }
   })
 }
 

@@ -8,8 +8,8 @@ import ./fixtures {
   cold_then_nan, live_csv, three_frames, three_lines, two_frames_csv, two_lines, warm_csv_line,
 }
 import ./traces {
-  clock_high, data_high, frame, in_seconds, nan_frame, repeated, rows_of, shifted, three_readings,
-  warm_frame, warm_rows,
+  clock_high, csv_header, data_high, frame, in_seconds, nan_frame, repeated, rows_of, shifted,
+  short_rest, three_readings, warm_frame, warm_rows,
 }
 
 const cold_line = "0.000010000  shifted  0xc920           -10.25  ok\n"
@@ -87,6 +87,16 @@ test "a bad line after --until's time counts if a frame is still under way" {
     == CommandResult { stdout: warm_csv_line }
 }
 
+test "a bad line's own time doesn't finish the frame that's under way at --until" with scenarios {
+  arguments = "--format csv --until 0.00022"
+  with_tool(() => {
+    expect run_command(arguments, input: "{csv_header}{warm_rows}0.000346998,0,1\n0.001,x,1\n")
+      == CommandResult { exit_code: 2, stderr: "halfdecode: line 52: channel 0 must be 0 or 1\n" }
+    expect run_command(arguments, input: "{csv_header}{warm_rows}0.000346999,0,1\n0.001,x,1\n")
+      == CommandResult { stdout: warm_csv_line }
+  })
+}
+
 // How many samples of `three_frames` have been read at the stop, and how many lines there are.
 fn three_frames_stop(limit: Int) -> (Int, Int) {
   rest_ends = [(1, 195), (197, 399), (401, 595)]
@@ -156,6 +166,14 @@ test "a clock that never rests doesn't keep --until waiting" with scenarios {
     expect process.wait_for_exit(1s) == 1
     expect process.stdout()
       == "0.000001000  -        -                     -  broken: too many edges (249, not 48)\n"
+  })
+}
+
+test "a frame that's still going 48 gaps after --until has just its edges so far" with scenarios {
+  trace = short_rest + repeated([clock_high | data_high, data_high], 200)
+  stdout = "0.000010000  -        -                     -  broken: too many edges (250, not 48)\n"
+  with_tool(() => {
+    expect run_with_short_gap(trace, "--until 0.00002") == CommandResult { exit_code: 1, stdout }
   })
 }
 
