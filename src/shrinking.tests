@@ -1,4 +1,4 @@
-// test/cuts.py tries real files. These are the decisions, for one that had this size at first.
+// test/shrinking.py tries real files. These are the decisions, for one that had this size at first.
 const first_size = 100
 
 const emptied = 0

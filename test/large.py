@@ -79,31 +79,13 @@ def until_a_sample_that_32_bits_cannot_count():
     run = subprocess.Popen(COMMAND + until, stdin=subprocess.PIPE, stdout=subprocess.PIPE)
     for _ in range(count - 1):
         run.stdin.write(quiet)
-    run.stdin.write(quiet[1:] + b"\2")  # The data has to change before that time.
+    run.stdin.write(quiet[1:] + b"\2")  # The data's first change is past 32 bits too.
     run.stdin.write(frame(2, 0xC920) + REST + frame(0, 0x7E00))
     run.stdin.flush()
     assert run.wait(timeout=60) == 0
     (line,) = run.stdout.read().decode().splitlines()
     check(line, start, 2, 0xC920)
     run.stdin.close()
-
-
-def a_file_that_shrinks_while_it_is_read():
-    # The first frames' lines overfill the pipe, so the program is still among them at the cut.
-    count, quiet = 50_000, bytes(1 << 20)
-    first = b"".join(REST + frame(1, word) for word in range(count))
-    with open("shrinking", "wb") as trace:
-        trace.write(first + quiet + quiet + frame(0, 0))
-    run = subprocess.Popen(
-        COMMAND + ["shrinking"], stdout=subprocess.PIPE, stderr=subprocess.PIPE, text=True
-    )
-    lines = [run.stdout.readline()]
-    os.truncate("shrinking", len(first) + len(quiet))
-    lines += run.stdout.readlines()
-    assert (run.wait(), len(lines)) == (2, count), len(lines)
-    assert run.stderr.read().startswith('halfdecode: "shrinking": ')
-    for word, line in enumerate(lines):
-        check(line.rstrip(), word * (len(REST) + 48) + len(REST), 1, word)
 
 
 def every_word_in_a_csv_that_spans_the_longest_time():
@@ -130,6 +112,5 @@ def every_word_in_a_csv_that_spans_the_longest_time():
 
 every_word_in_every_mode()
 every_word_in_a_csv_that_spans_the_longest_time()
-a_file_that_shrinks_while_it_is_read()
 more_samples_than_32_bits_can_count()
 until_a_sample_that_32_bits_cannot_count()

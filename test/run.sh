@@ -122,26 +122,3 @@ fi
 # Standard output is closed.
 expect_exit 3 sh -c '"$0" -h >&-' "$PROGRAM"
 expect_text err 'the output is incomplete'
-
-# A file that's emptied while it's read. Its only faults are at its end, and its lines overfill the
-# pipe long before those.
-make_long_capture() {
-  python3 -c 'import sys; b = sys.stdin.buffer.read(); sys.stdout.buffer.write(b[:1300] * 20000 + b)' \
-    < "$sample" > t.bin
-}
-
-empty_after_a_line() {
-  read -r _
-  : > t.bin
-  cat > /dev/null
-}
-
-make_long_capture
-("$PROGRAM" --rate 1000000 t.bin || echo "exit $?" >&2) 2> err | empty_after_a_line
-printf '%s\n' 'halfdecode: "t.bin": it got shorter while it was read' 'exit 2' | diff - err
-
-# The same goes for one whose first byte a script has skipped.
-make_long_capture
-(head -c 1 > /dev/null; "$PROGRAM" --rate 1000000 || echo "exit $?" >&2) < t.bin 2> err |
-  empty_after_a_line
-printf '%s\n' 'halfdecode: "standard input": it got shorter while it was read' 'exit 2' | diff - err

@@ -10,7 +10,6 @@ import random
 import select
 import subprocess
 
-NAME = 'a "capture"'
 WAYS = ["named", "redirected", "open to write", "one byte skipped", "much skipped"]
 SKIPPED = {"one byte skipped": 1, "much skipped": 1 << 20}
 
@@ -18,23 +17,31 @@ SKIPPED = {"one byte skipped": 1, "much skipped": 1 << 20}
 # holds. So the program waits there until the file has been changed.
 OPENING = b"\0\0\1\1" * 75 + bytes(4)
 FRAME = b"\1\0" * 23 + b"\3\2" + bytes(4)
+FAULTY_FRAME = FRAME[2:]  # It's a pulse short.
+
+
+def usual_trace(frames):
+    return OPENING + FRAME * frames
+
+
+def exported(format, samples):
+    if format == "raw":
+        return samples
+    return b"".join(b"0.%06d,%d,%d\n" % (n, s & 1, s >> 1) for n, s in enumerate(samples))
 
 
 class Capture:
     """A file in which sample N is at N microseconds. `stop` is a sample in a rest, or None."""
 
-    def __init__(self, format, frames, stop=None):
-        samples = OPENING + FRAME * frames
+    def __init__(self, format, samples, stop=None, name='a "capture"'):
+        self.name = name
         self.command = [os.environ["PROGRAM"], "--format", format, "--gap", "2us"]
         if format == "raw":
             self.command += ["--rate", "1000000"]
-            pieces = [bytes([sample]) for sample in samples]
-        else:
-            pieces = [b"0.%06d,%d,%d\n" % (n, s & 1, s >> 1) for n, s in enumerate(samples)]
         if stop is not None:
             self.command += ["--until", "0.%06d" % stop]
-        self.contents = b"".join(pieces)
-        self.wanted_size = len(self.contents if stop is None else b"".join(pieces[: stop + 1]))
+        self.contents = exported(format, samples)
+        self.wanted_size = len(exported(format, samples if stop is None else samples[: stop + 1]))
         piped = subprocess.run(self.command, input=self.contents, capture_output=True)
         self.answer = (piped.returncode, piped.stdout, piped.stderr)
 
@@ -45,11 +52,12 @@ def run_and_change(capture, way, change, later_change=None):
     `later_change` comes after 1,000 lines.
     """
     start, mode = SKIPPED.get(way, 0), "r+b" if way == "open to write" else "rb"
-    with open(NAME, "w+b", buffering=0) as file, open(NAME, mode, buffering=0) as stdin:
+    name = capture.name
+    with open(name, "w+b", buffering=0) as file, open(name, mode, buffering=0) as stdin:
         file.write(b"\1" * start + capture.contents)
         stdin.seek(start)
         run = subprocess.Popen(
-            capture.command + ([NAME] if way == "named" else []),
+            capture.command + ([name] if way == "named" else []),
             stdin=subprocess.DEVNULL if way == "named" else stdin,
             stdout=subprocess.PIPE,
             stderr=subprocess.PIPE,
@@ -71,19 +79,19 @@ def expect_whole(capture, way, change):
     assert answer == capture.answer, (capture.command[1:], way, answer[0], answer[2])
 
 
-def expect_cut(capture, way, change):
-    check_cut(run_and_change(capture, way, change), capture, way)
+def expect_failure(capture, way, change):
+    check_failure(run_and_change(capture, way, change), capture, way)
 
 
-def check_cut(answer, capture, way):
+def check_failure(answer, capture, way):
     code, stdout, stderr = answer
-    name = rb"a \x22capture\x22" if way == "named" else b"standard input"
+    name = capture.name.encode().replace(b'"', rb"\x22") if way == "named" else b"standard input"
     message = b'halfdecode: "%s": it got shorter while it was read\n' % name
     assert (code, stderr) == (2, message), (capture.command[1:], way, code, stderr)
     assert stdout.endswith(b"\n") and capture.answer[1].startswith(stdout)
 
 
-def cut_to(size):
+def shorten_to(size):
     return lambda file, start: file.truncate(start + size)
 
 
@@ -96,13 +104,13 @@ def add(more):
 
 
 def remove(file, _):
-    os.remove(NAME)
+    os.remove(file.name)
 
 
 def replace_by(size):
     def change(file, _):
-        os.remove(NAME)
-        with open(NAME, "wb") as other:
+        os.remove(file.name)
+        with open(file.name, "wb") as other:
             other.truncate(size)
 
     return change
@@ -112,29 +120,47 @@ def both(first, second):
     return lambda file, start: (first(file, start), second(file, start))
 
 
-def a_cut_fails_just_if_it_takes_some_of_the_wanted_trace(format, rng):
+def shrinking_fails_just_if_it_takes_some_of_the_wanted_trace(format, rng):
     stop = len(OPENING) + len(FRAME) * rng.randrange(1000, 2000) - 1
-    for capture, way in itertools.product([Capture(format, 3000, at) for at in [None, stop]], WAYS):
+    captures = [Capture(format, usual_trace(3000), at) for at in [None, stop]]
+    for capture, way in itertools.product(captures, WAYS):
         size, wanted_size = len(capture.contents), capture.wanted_size
         for kept in [0, 1, wanted_size - 1, *rng.sample(range(wanted_size), 8)]:
-            expect_cut(capture, way, cut_to(kept))
+            expect_failure(capture, way, shorten_to(kept))
         for kept in [wanted_size, size, rng.randint(wanted_size, size)]:
-            expect_whole(capture, way, cut_to(kept))
+            expect_whole(capture, way, shorten_to(kept))
 
         # What counts is the file that was opened, whatever has its name by now.
-        expect_cut(capture, way, empty)
+        expect_failure(capture, way, empty)
         for move in [remove, replace_by(1), replace_by(2 * size)]:
             expect_whole(capture, way, move)
-            expect_cut(capture, way, both(move, empty))
+            expect_failure(capture, way, both(move, empty))
 
 
-def a_cut_takes_nothing_once_all_is_read(format):
+def a_file_whose_only_fault_is_lost_does_not_pass():
+    capture = Capture("raw", bytes(4) + FRAME * 60_000 + FAULTY_FRAME, name="t.bin")
+    assert capture.answer[0] == 1
     for way in WAYS:
-        expect_whole(Capture(format, 0), way, empty)
+        expect_failure(capture, way, empty)
+
+
+def the_frames_that_are_left_all_get_their_lines():
+    count, quiet = 50_000, bytes(1 << 20)
+    kept = bytes(4) + FRAME * count + quiet
+    capture = Capture("raw", kept + quiet + FRAME)
+    for way in WAYS:
+        answer = run_and_change(capture, way, shorten_to(len(kept)))
+        check_failure(answer, capture, way)
+        assert answer[1].count(b"\n") == count, way
+
+
+def shrinking_takes_nothing_once_all_is_read(format):
+    for way in WAYS:
+        expect_whole(Capture(format, usual_trace(0)), way, empty)
 
 
 def a_file_that_grows_is_read_to_its_first_size_or_its_end(format):
-    first, grown = Capture(format, 100), Capture(format, 6000)
+    first, grown = Capture(format, usual_trace(100)), Capture(format, usual_trace(6000))
     grow = add(grown.contents[len(first.contents) :])
     for way in WAYS:
         if way in ["named", "redirected"]:
@@ -143,11 +169,14 @@ def a_file_that_grows_is_read_to_its_first_size_or_its_end(format):
             assert run_and_change(first, way, grow) == grown.answer
 
             # By then it's been read past its first size.
-            for cut in [empty, cut_to(len(first.contents) + 1)]:
-                check_cut(run_and_change(first, way, grow, cut), grown, way)
+            for shorten in [empty, shorten_to(len(first.contents) + 1)]:
+                check_failure(run_and_change(first, way, grow, shorten), grown, way)
 
 
 for format in ["raw", "csv"]:
-    a_cut_fails_just_if_it_takes_some_of_the_wanted_trace(format, random.Random(format))
-    a_cut_takes_nothing_once_all_is_read(format)
+    shrinking_fails_just_if_it_takes_some_of_the_wanted_trace(format, random.Random(format))
+    shrinking_takes_nothing_once_all_is_read(format)
     a_file_that_grows_is_read_to_its_first_size_or_its_end(format)
+
+a_file_whose_only_fault_is_lost_does_not_pass()
+the_frames_that_are_left_all_get_their_lines()
