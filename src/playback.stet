@@ -71,7 +71,6 @@ fn Player.play_row(edit self, row: Row) -> List<Frame> {
   @trace_size = at + 1
   @played = proof_only(@played + [row])
   spec trace = trace_of(@played)
-  prove @limit == limit_of(@played, @until)
 
   proof if at > 0 {
     holding_adds_no_level(@data_levels, earlier, at - earlier.size, @scanner.setup.data)

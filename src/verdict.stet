@@ -60,6 +60,8 @@ pub proof fn the_verdict_is_the_traces(
     == verdict_on(bursts, wanted_samples(trace, setup, limit), setup)
 
   the_tally_judges_the_frames(tally, frames, bursts, setup)
+
+  // The prover can do without this, but it's the other half of the reason.
   the_levels_give_the_change(data_levels, frames, trace, setup, limit)
 }
 
@@ -75,10 +77,7 @@ pub proof fn the_tally_judges_the_frames(
 
   claim are_frames_good(tally, setup) == is_clean(bursts, setup)
 
-  if frames.size > 0 {
-    decoding_gives_the_content(frames[0], bursts[0])
-    prove faults_in(bursts) == faults_in([bursts[0]]) + faults_in(bursts[1..])
-  }
+  if frames.size > 0 { decoding_gives_the_content(frames[0], bursts[0]) }
 }
 
 pub proof fn the_levels_give_the_change(
