@@ -61,7 +61,7 @@ def every_word_in_every_mode():
 
 
 def more_samples_than_32_bits_can_count():
-    quiet, count = bytes(1 << 20), 4100
+    quiet, count = bytes(1 << 20), 4100  # Together these are a little over 2^32 samples.
     run = subprocess.Popen(COMMAND, stdin=subprocess.PIPE, stdout=subprocess.PIPE)
     for _ in range(count):
         run.stdin.write(quiet)
@@ -73,7 +73,7 @@ def more_samples_than_32_bits_can_count():
 
 def until_a_sample_that_32_bits_cannot_count():
     # The time is a sample into the first frame, and the pipe stays open after the second.
-    quiet, count = bytes(1 << 20), 4100
+    quiet, count = bytes(1 << 20), 4100  # Together these are a little over 2^32 samples.
     start = count * len(quiet)
     until = ["--until", seconds((start + 1) * 10**9 // RATE)]
     run = subprocess.Popen(COMMAND + until, stdin=subprocess.PIPE, stdout=subprocess.PIPE)
